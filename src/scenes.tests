@@ -1,0 +1,21 @@
+// What the tests that run the whole server have in common.
+import json
+import server/scenarios { Reply, TestClient, anonymous, as_user }
+import ./configuration { Config }
+
+pub fn sign_up(name: Str) -> TestClient {
+  as_user(name).with_login(anonymous().post("/join", "name={name}&password={name}+password", :form))
+}
+
+pub fn log_in(name: Str) -> TestClient {
+  as_user(name)
+    .with_login(anonymous().post("/login", "name={name}&password={name}+password", :form))
+}
+
+pub fn small_config(seed: Int) -> Config {
+  Config { nodes: 5, slots_per_frame: 8, backoff_min: 0, backoff_max: 7, frames: 100, seed }
+}
+
+pub fn submit(client: TestClient, configs: [Config]) -> Reply {
+  client.post("/sweeps", "\{\"configurations\":{json.encode(configs)}}")
+}
