@@ -1,7 +1,7 @@
 fn counts_for(config: Config) -> Counts {
   var simulation = Simulation(config)
   simulation.advance(config.frames)
-  simulation.counts
+  simulation.counts()
 }
 
 // A plain version, which goes slot by slot and counts down a timer for each node.
@@ -57,7 +57,7 @@ test "stopping and going on doesn't change the counts" (small: Small, pauses: Li
   var simulation = Simulation(small.config())
   for frames in pauses { simulation.advance(frames) }
   simulation.advance(small.frames)
-  expect simulation.is_finished() and simulation.counts == counts_for(small.config())
+  expect simulation.is_finished() and simulation.counts() == counts_for(small.config())
 }
 
 test "a window of one value leaves nothing to chance" {
