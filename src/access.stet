@@ -1,6 +1,7 @@
 // Who may read what. A designer sees their own rows, and nobody else's.
 import server/http
 import server/private_rows { Private, Reader }
+import server/saved_state { Tx }
 
 // The field is private, so that other modules can look inside a row only through `open`.
 pub check Viewer { reader: Reader }
@@ -9,6 +10,13 @@ pub fn viewer_for(caller: http.SignedIn<Text>) -> Viewer {
   claim result.reader.owner == caller.id
 
   Viewer { reader: private_rows.read_as(caller.id) }
+}
+
+// The designer that a change is for, which a handler can't choose.
+pub fn writer_for(tx: Tx) -> Viewer {
+  claim result.reader.owner == tx.user_id
+
+  Viewer { reader: private_rows.read_as(tx.user_id) }
 }
 
 pub fn Viewer.designer(self) -> Str { @reader.owner }

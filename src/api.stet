@@ -1,10 +1,9 @@
 // The routes that programs call.
-import error
 import json { Json }
 import server/http { Accepted, Reply, Request, Response, SignedIn }
 import server/verbs { Verbs }
 import ./access
-import ./state { database }
+import ./state { database, Sweep }
 import ./sweeps
 
 pub fn add_routes(edit router: http.Router<Text>) {
@@ -14,19 +13,19 @@ pub fn add_routes(edit router: http.Router<Text>) {
 }
 
 data NewSweep is Json { configurations: sweeps.Configs }
-data SweepResponse is Json { id: Text, runs: Int }
+data SweepResponse is Json { id: Text, submitted_at: Moment, runs: Int, finished: Int }
+
+fn describe(id: Str, sweep: Sweep) -> SweepResponse {
+  SweepResponse { id, submitted_at: sweep.submitted_at, runs: sweep.runs, finished: sweep.finished }
+}
 
 fn submit(caller: SignedIn<Text>, request: Request, new: NewSweep) -> Response {
   database.write(request, caller, (state, tx) => {
     id = sweeps.submit(edit state, edit tx, new.configurations)
-    Accepted(SweepResponse { id, runs: new.configurations.size }).respond()
+    Accepted(describe(id, sweeps.find(state, access.writer_for(tx), id))).respond()
   })
 }
 
 fn show_sweep(caller: SignedIn<Text>, request: Request, id: Str) -> SweepResponse {
-  database.read(request, state => {
-    runs = state.runs.count_under((access.viewer_for(caller).designer(), id))
-    if runs == 0 { fail error.not_found() }
-    SweepResponse { id, runs }
-  })
+  database.read(request, state => describe(id, sweeps.find(state, access.viewer_for(caller), id)))
 }

@@ -13,14 +13,17 @@ import server/saved_state
 import ./access
 import ./accounts
 import ./api
+import ./runner
 import ./state { database }
+import ./sweeps
 
 // With the claims in access.stet, this shows that a saved row is only opened for its owner.
-claim never uses private_rows.read_as except [access.viewer_for]
+claim never uses private_rows.read_as except [access.viewer_for, access.writer_for]
 
 fn add_routes(edit router: http.Router<Text>) {
   accounts.add_routes(edit router)
   api.add_routes(edit router)
+  runner.run_in_background(edit router)
   router.health("/healthz", () => true)
 }
 
@@ -33,6 +36,7 @@ fn main() {
   system.private_file_modes()  // so that this machine's other users can't read what it saves
   host = settings.host("HOST") else "127.0.0.1"
   port = settings.port("PORT") else 8080
+  max_steps = settings.int("MAX_RUN_STEPS", min: 2) else sweeps.default_max_steps
 
   http_config = http.Config {
     max_body: 65_536,
@@ -44,7 +48,8 @@ fn main() {
 
   // A browser's links and event streams can't send a bearer token, so sessions use a cookie.
   store_options = saved_state.Options { members: members.Options { token_transport: :cookie } }
-  with saved_state.Store = database.open(store_options) {
+  with saved_state.Store = database.open(store_options),
+      settings.Given = settings.give(sweeps.RunLimit { max_steps }) {
     cores.each(config.core_count(port), _ => {
       http.serve(
         host,

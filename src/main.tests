@@ -5,7 +5,10 @@ import server/scenarios { anonymous, day, kill, start, stored_rows, wait }
 import server/two_worlds
 import ./scenes { log_in, sign_up, small_config, submit }
 
-fn with_server(scenario: fn()) { scenarios.run(main, scenario) }
+// Generated requests ask for runs of any size, so this server refuses those that would take long.
+fn with_server(scenario: fn()) {
+  scenarios.run(main, settings: ["MAX_RUN_STEPS=1000000"], scenario)
+}
 
 test "a sweep is saved once for each idempotency key, and survives a crash" with scenarios {
   with_server(() => {
@@ -30,7 +33,7 @@ test "a sweep with a bad configuration is refused whole, and says why" with scen
       (`"backoff_min":0`, `"backoff_min":-1`, "must be 0 to 1000000000"),
       (`"backoff_min":0`, `"backoff_min":8`, "backoff_min can't be above backoff_max"),
       (`"frames":100`, `"frames":0`, "must be 1 to 1000000000"),
-      (`"frames":100`, `"frames":1000000000`, "can't be above 10,000,000,000"),
+      (`"frames":100`, `"frames":76924`, "can't be above 1000000"),
       (`,"seed":1`, "", "seed"),
     ] {
       reply = ann.post("/sweeps", "\{\"configurations\":[{good},{good.replace(from, to)}]}")

@@ -19,3 +19,12 @@ pub fn small_config(seed: Int) -> Config {
 pub fn submit(client: TestClient, configs: [Config]) -> Reply {
   client.post("/sweeps", "\{\"configurations\":{json.encode(configs)}}")
 }
+
+// Submits a sweep of small runs, with the seeds 1 to `runs`, and returns its id.
+pub fn start_sweep(client: TestClient, runs: Int) -> Text {
+  submit(client, List.filled_by(runs, i => small_config(i + 1))).text_at("id")
+}
+
+pub fn finished_runs(client: TestClient, id: Str) -> Int {
+  client.get("/sweeps/{id}").int_at("finished")
+}

@@ -2,14 +2,29 @@
 import server/private_rows { Private }
 import server/saved_state { Tx }
 import server/store
+import ./access
+import ./channel { Counts }
 import ./configuration { Config }
 
-pub data Run { config: Config }
+// Its runs are handed to the job queue in order, and `queued` says how many have been.
+pub data Sweep { submitted_at: Moment, runs: Size, queued: Size, finished: Size = 0 }
+  where finished <= queued <= runs
+
+// A run has no counts until it has finished.
+pub data Run { config: Config, counts: Counts? = none }
+  where if counts is some(found) { found.total() == config.frames * config.slots_per_frame }
+
+// A sweep's designer and its id.
+pub type SweepKey = (Text, Text)
 
 // A run's designer, its sweep's id, and its position in that sweep.
 pub type RunKey = (Text, Text, Int)
 
-pub type State { pub runs: store.Table<RunKey, Private<Run>> = store.Table() }
+pub type State {
+  pub sweeps: store.Table<SweepKey, Private<Sweep>> = store.Table(),
+  pub runs: store.Table<RunKey, Private<Run>> = store.Table(),
+}
+
 pub State is store.Tables
 
 pub const database = saved_state.Database<State>.new()
@@ -18,21 +33,37 @@ const max_runs_per_designer = 100_000
 
 // Deletes a removed member's rows. The library calls it as that member.
 pub fn State.remove_member(edit self, edit tx: Tx, _member_id: Str) {
-  State { runs: _ } = self  // A new table won't compile until it's listed here.
+  State { sweeps: _, runs: _ } = self  // A new table won't compile until it's listed here.
+  _ = @sweeps.remove_range(:under(tx.user_id))
   _ = @runs.remove_range(:under(tx.user_id))
 }
 
 pub State is saved_state.Stored {
   keeps_members = true
+  keeps_jobs = true
 
   fn rules(before: State, after: State, edit tx: Tx) {
-    State { runs } = after  // A new table won't compile until it's listed here.
+    State { sweeps, runs } = after  // A new table won't compile until it's listed here.
 
-    only_own_rows = runs.all_changes(before.runs, ((owner, _, _), _, _) => owner == tx.user_id)
+    only_own_rows = sweeps.all_changes(before.sweeps, ((owner, _), _, _) => owner == tx.user_id)
+      and runs.all_changes(before.runs, ((owner, _, _), _, _) => owner == tx.user_id)
     tx.guard_rule("a designer can change only their own rows", only_own_rows)
 
-    true_owner = runs.all_new_values(before.runs, row => row.owner, id => id == tx.user_id)
+    true_owner = sweeps.all_new_values(before.sweeps, row => row.owner, id => id == tx.user_id)
+      and runs.all_new_values(before.runs, row => row.owner, id => id == tx.user_id)
     tx.guard_rule("a row belongs to the designer it was saved for", true_owner)
+
+    // This opens the rows, so it relies on the two rules above.
+    if only_own_rows and true_owner {
+      viewer = access.writer_for(tx)
+      results_are_final = runs.all_changes(before.runs, (_, old_row, new_row) => {
+        (some(was), some(now)) = (old_row, new_row) else return true
+        (old_run, new_run) = (viewer.open(was), viewer.open(now))
+        old_run.counts is none and new_run.config == old_run.config
+      })
+
+      tx.guard_rule("a run's configuration and counts never change", results_are_final)
+    }
 
     run_count = runs.count_under(tx.user_id)
     tx.guard_rule(

@@ -1,19 +1,82 @@
 // A sweep is a list of runs that were submitted together. A single run is a sweep of one.
+import error
+import json { Json }
+import settings
+import server/jobs
 import server/private_rows { Private }
 import server/saved_state { Tx }
+import ./access { Viewer }
+import ./channel { Counts }
 import ./configuration { Config }
-import ./state { Run, State }
+import ./state { Run, State, Sweep }
 
 pub const max_runs_per_sweep = 10_000
 
+// A sweep has only this many jobs at a time, and each one that ends adds the next. So a designer's
+// sweeps take turns with each other, and a sweep that's deleted leaves no backlog.
+const jobs_per_sweep = 8
+
 pub type Configs = List<Config> where 1 <= it.size <= max_runs_per_sweep
 
-// Saves a sweep for the designer that the change is for, and returns its id.
+// The operator's limit on the size of one run. The default takes tens of seconds.
+pub data RunLimit { max_steps: Int }
+pub const default_max_steps = 10_000_000_000
+
+pub data RunJob { designer: Text, sweep: Text, position: Int, config: Config }
+pub RunJob is Json { is_saved = true }
+
+pub data RunJobs {}
+
+pub RunJobs is jobs.Queue {
+  name = "runs"
+  Value = RunJob
+}
+
+// Someone else's sweep gets 404, as if it didn't exist.
+pub fn find(state: State, viewer: Viewer, id: Str) -> Sweep {
+  viewer.open(error.found(state.sweeps.get((viewer.designer(), id))))
+}
+
+// Saves a sweep for the designer that the change is for, starts it, and returns its id.
 pub fn submit(edit state: State, edit tx: Tx, configs: Configs) -> Text {
+  max_steps = settings.Given<RunLimit>.get().max_steps
+  if configs.any(config => config.steps() > max_steps) {
+    fail error.bad_request("frames times (nodes + slots_per_frame) can't be above {max_steps}")
+  }
+
   id = tx.new_id()
   for position, config in configs {
     state.runs.insert((tx.user_id, id, position), Private(tx.user_id, Run { config }))
   }
 
+  var sweep = Sweep { submitted_at: tx.now, runs: configs.size, queued: 0 }
+  queue_more(state, edit tx, id, edit sweep)
+  state.sweeps.insert((tx.user_id, id), Private(tx.user_id, sweep))
   id
+}
+
+// Saves a run's counts, unless its sweep has been deleted. The change has to be for its designer.
+pub fn record(edit state: State, edit tx: Tx, job: RunJob, counts: Counts) {
+  stored = state.sweeps.get((tx.user_id, job.sweep)) else return
+  var sweep = access.writer_for(tx).open(stored)
+  sweep.finished += 1
+  queue_more(state, edit tx, job.sweep, edit sweep)
+  state.sweeps.put((tx.user_id, job.sweep), Private(tx.user_id, sweep))
+
+  run = Run { config: job.config, counts }
+  state.runs.put((tx.user_id, job.sweep, job.position), Private(tx.user_id, run))
+}
+
+fn queue_more(state: State, edit tx: Tx, id: Str, edit sweep: Sweep) {
+  // A sweep never stalls: until it has finished, one of its runs is in the queue.
+  claim sweep.finished == sweep.runs or sweep.finished < sweep.queued
+
+  designer = copy tx.user_id
+  while sweep.queued < min(sweep.finished + jobs_per_sweep, sweep.runs) {
+    position = sweep.queued
+    stored = state.runs.get((designer, id, position)) else panic("a sweep has all of its runs")
+    config = access.writer_for(tx).open(stored).config
+    RunJobs {}.add(edit tx, designer, RunJob { designer, sweep: id, position, config })
+    sweep.queued += 1
+  }
 }
