@@ -10,6 +10,7 @@ import server/http
 import server/members
 import server/private_rows
 import server/saved_state
+import server/work_queue
 import ./access
 import ./accounts
 import ./api
@@ -49,7 +50,8 @@ fn main() {
   // A browser's links and event streams can't send a bearer token, so sessions use a cookie.
   store_options = saved_state.Options { members: members.Options { token_transport: :cookie } }
   with saved_state.Store = database.open(store_options),
-      settings.Given = settings.give(sweeps.RunLimit { max_steps }) {
+      settings.Given = settings.give(sweeps.RunLimit { max_steps }),
+      runner.Slices = work_queue.new(runner.slice_capacity) {
     cores.each(config.core_count(port), _ => {
       http.serve(
         host,

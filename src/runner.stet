@@ -1,23 +1,44 @@
-// Runs the simulations in the background. Their jobs are saved with the sweep, so a run that a
-// restart cuts short begins again, and comes to the same counts.
+// Runs the simulations in the background, through two queues.
+// - `RunJobs` is saved with the sweeps, so a run that a restart cuts short begins again, and comes
+//   to the same counts. It has a few of each designer's runs in progress at a time.
+// - `Slices` shares the workers among those runs, a few milliseconds at a time, with designers
+//   taking turns. So nobody waits for someone else's long run to end.
 import cores
 import error
+import runtime
+import sha256
 import tasks
 import server/http
 import server/jobs { Queue }
+import server/work_queue
 import ./channel { Counts }
 import ./simulation { Simulation }
 import ./state { database }
 import ./sweeps { RunJob, RunJobs }
+
+// A worker is given a simulation, and returns it one slice further on.
+pub locked port Slices = work_queue.Queue<Simulation, Simulation>
+
+const steps_per_slice = 4_000_000
+const max_runs_in_progress = 512
+
+// A run in progress has one slice waiting at most, so this never fills.
+pub const slice_capacity = 2 * max_runs_in_progress
 
 // Nothing about a run can fail for good, and one that was given up would stall its sweep.
 const job_options = jobs.Options {
   give_up: :not_ever,
   try_timeout: forever,
   limits: tasks.Limits {},
+  max_concurrent: max_runs_in_progress,
+  max_concurrent_per_owner: 8,
 }
 
 pub fn run_in_background(edit router: http.Router<Text>) {
+  router.background(
+    () => tasks.each_index(cores.count(), _ => work_queue.worker(Slices, run_slice))
+  )
+
   database.background(edit router, operator => {
     RunJobs {}.run(
       database,
@@ -33,11 +54,27 @@ pub fn run_in_background(edit router: http.Router<Text>) {
 }
 
 fn simulate_run(job: RunJob) -> Counts {
-  counts = cores.compute(() => {
-    var progress = Simulation(job.config)
-    progress.advance(job.config.frames)
-    progress.counts()
-  })
+  runtime.set_tenant(tenant_number(job.designer))
+  var progress = Simulation(job.config)
+  while not progress.is_finished() { progress = work_queue.call(Slices, progress) }
+  progress.counts()
+}
 
-  counts else fail error.unavailable("the run was interrupted")
+// The work queue tells designers apart by a number, which mustn't be 0.
+fn tenant_number(designer: Str) -> Int { Int(sha256.sha256(designer).load_le64(0) >> 2) + 1 }
+
+fn run_slice(progress: Simulation) -> Simulation {
+  advanced = cores.compute(() => after_slice(progress))
+  advanced else fail error.unavailable("the run was interrupted")
+}
+
+fn after_slice(take progress: Simulation) -> Simulation {
+  // A slice always gets somewhere, and is never long.
+  claim progress.is_finished() or result.frames_done > progress.frames_done
+  claim (result.frames_done - progress.frames_done) * progress.config.steps_per_frame()
+    <= steps_per_slice
+  claim result.config == progress.config
+
+  progress.advance(steps_per_slice / progress.config.steps_per_frame())
+  progress
 }

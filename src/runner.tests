@@ -58,3 +58,27 @@ test "a designer who leaves in the middle of a sweep leaves nothing behind" {
     expect stored_rows("sweeps").is_empty() and stored_rows("runs").is_empty()
   })
 }
+
+// Simulating takes no time in a scene, so a slow disk stands in for it. test/run.stet times the
+// real thing.
+test "a colleague's single run doesn't wait behind large sweeps" {
+  scenarios.run(main.main, () => {
+    (ann, bo) = (sign_up("ann"), sign_up("bo"))
+    set_disk_fault(:slow(100ms))
+    large = List.filled_by(3, _ => start_sweep(ann, 500))
+
+    single = start_sweep(bo, 1)
+    expect becomes_true(1s, () => finished_runs(bo, single) == 1)
+    expect large.sum(id => finished_runs(ann, id)) < 100
+  })
+}
+
+test "a designer's own single run doesn't wait for their large sweep to end" {
+  scenarios.run(main.main, () => {
+    ann = sign_up("ann")
+    set_disk_fault(:slow(100ms))
+    (large, single) = (start_sweep(ann, 500), start_sweep(ann, 1))
+    expect becomes_true(2s, () => finished_runs(ann, single) == 1)
+    expect finished_runs(ann, large) < 100
+  })
+}
