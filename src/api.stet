@@ -9,7 +9,9 @@ import ./sweeps
 pub fn add_routes(edit router: http.Router<Text>) {
   // This leaves 400 bytes for each configuration of the largest sweep.
   router.with(http.Options { max_body: 4_000_000 }, group => group.write("POST /sweeps", submit))
+  router.read("GET /sweeps", list_sweeps)
   router.read("GET /sweeps/:id", show_sweep)
+  router.write("DELETE /sweeps/:id", delete_sweep)
 }
 
 data NewSweep is Json { configurations: sweeps.Configs }
@@ -28,4 +30,28 @@ fn submit(caller: SignedIn<Text>, request: Request, new: NewSweep) -> Response {
 
 fn show_sweep(caller: SignedIn<Text>, request: Request, id: Str) -> SweepResponse {
   database.read(request, state => describe(id, sweeps.find(state, access.viewer_for(caller), id)))
+}
+
+type PageSize = Int where 1 <= it <= 1000
+data SweepsWanted is http.Query { from: Text = "", limit: PageSize = 100 }
+
+data SweepsResponse { sweeps: List<SweepResponse>, next: Text? }
+SweepsResponse is Json { writes_null = true }
+
+// The newest comes first.
+fn list_sweeps(caller: SignedIn<Text>, request: Request, wanted: SweepsWanted) -> SweepsResponse {
+  database.read(request, state => {
+    viewer = access.viewer_for(caller)
+    rows = state.sweeps.all().under(viewer.designer()).reversed()
+    page =
+      rows.page(wanted.from, wanted.limit, ((_, id), stored) => describe(id, viewer.open(stored)))
+    SweepsResponse { sweeps: page.items, next: page.next }
+  })
+}
+
+fn delete_sweep(caller: SignedIn<Text>, request: Request, id: Str) -> Response {
+  database.write(request, caller, (state, tx) => {
+    sweeps.delete(edit state, edit tx, id)
+    http.empty(204)
+  })
 }

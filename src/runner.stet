@@ -46,17 +46,22 @@ pub fn run_in_background(edit router: http.Router<Text>) {
       job => simulate_run(job.value),
       (state, tx, job, counts) => {
         tx.act_for(operator, job.designer)
-        sweeps.record(edit state, edit tx, job, counts)
+        if counts is some(found) { sweeps.record(edit state, edit tx, job, found) }
       },
       job_options,
     )
   })
 }
 
-fn simulate_run(job: RunJob) -> Counts {
+// Returns none if the run's sweep is deleted first.
+fn simulate_run(job: RunJob) -> Counts? {
   runtime.set_tenant(tenant_number(job.designer))
   var progress = Simulation(job.config)
-  while not progress.is_finished() { progress = work_queue.call(Slices, progress) }
+  while not progress.is_finished() {
+    if not database.state().sweeps.has((job.designer, job.sweep)) { return none }
+    progress = work_queue.call(Slices, progress)
+  }
+
   progress.counts()
 }
 

@@ -67,6 +67,13 @@ pub fn record(edit state: State, edit tx: Tx, job: RunJob, counts: Counts) {
   state.runs.put((tx.user_id, job.sweep, job.position), Private(tx.user_id, run))
 }
 
+// Deletes a sweep and its results. Any of its runs that are in progress stop at their next slice.
+pub fn delete(edit state: State, edit tx: Tx, id: Str) {
+  _ = find(state, access.writer_for(tx), id)
+  state.sweeps.remove((tx.user_id, id))
+  _ = state.runs.remove_range(:under((tx.user_id, id)))
+}
+
 fn queue_more(state: State, edit tx: Tx, id: Str, edit sweep: Sweep) {
   // A sweep never stalls: until it has finished, one of its runs is in the queue.
   claim sweep.finished == sweep.runs or sweep.finished < sweep.queued
