@@ -3,6 +3,7 @@ import json { Json }
 import server/http { Accepted, Reply, Request, Response, SignedIn }
 import server/verbs { Verbs }
 import ./access
+import ./comparison { Line, Selection }
 import ./state { database, Sweep }
 import ./sweeps
 
@@ -12,6 +13,7 @@ pub fn add_routes(edit router: http.Router<Text>) {
   router.read("GET /sweeps", list_sweeps)
   router.read("GET /sweeps/:id", show_sweep)
   router.write("DELETE /sweeps/:id", delete_sweep)
+  router.read("GET /runs", list_runs)
 }
 
 data NewSweep is Json { configurations: sweeps.Configs }
@@ -53,5 +55,20 @@ fn delete_sweep(caller: SignedIn<Text>, request: Request, id: Str) -> Response {
   database.write(request, caller, (state, tx) => {
     sweeps.delete(edit state, edit tx, id)
     http.empty(204)
+  })
+}
+
+data RunsWanted is http.Query { offset: Size = 0, limit: PageSize = 100 }
+data RunsResponse is Json { total: Int, runs: List<Line> }
+
+fn list_runs(
+  caller: SignedIn<Text>,
+  request: Request,
+  selection: Selection,
+  wanted: RunsWanted,
+) -> RunsResponse {
+  database.read(request, state => {
+    lines = comparison.compare(state, access.viewer_for(caller), selection)
+    RunsResponse { total: lines.size, runs: comparison.page_of(lines, wanted.offset, wanted.limit) }
   })
 }

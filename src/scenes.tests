@@ -1,6 +1,6 @@
 // What the tests that run the whole server have in common.
 import json
-import server/scenarios { Reply, TestClient, anonymous, as_user }
+import server/scenarios { Reply, TestClient, anonymous, as_user, becomes_true }
 import ./configuration { Config }
 
 pub fn sign_up(name: Str) -> TestClient {
@@ -27,4 +27,23 @@ pub fn start_sweep(client: TestClient, runs: Int) -> Text {
 
 pub fn finished_runs(client: TestClient, id: Str) -> Int {
   client.get("/sweeps/{id}").int_at("finished")
+}
+
+// Submits a sweep, waits until it has finished, and returns its id.
+pub fn run_sweep(client: TestClient, configs: [Config]) -> Text {
+  id = submit(client, configs).text_at("id")
+  expect becomes_true(10s, () => finished_runs(client, id) == configs.size)
+  id
+}
+
+// Both nodes send in the same slot of each frame of four, unless it's too late to send at all.
+pub fn fixed_config(backoff: Int, seed: Int) -> Config {
+  Config {
+    nodes: 2,
+    slots_per_frame: 4,
+    backoff_min: backoff,
+    backoff_max: backoff,
+    frames: 10,
+    seed,
+  }
 }

@@ -1,0 +1,100 @@
+// Puts runs side by side, with their collision rates.
+import json { Json }
+import server/http
+import ./access { Viewer }
+import ./channel { Counts }
+import ./state { Run, State }
+import ./sweeps
+
+pub type Order = newest | collision_rate | busy_collision_rate
+
+// Which of a designer's sweeps to compare. If it names none, that's all of them.
+pub data Selection is http.Query { sweep: List<Text> = [], order: Order = :newest }
+
+// One run. It has no counts or rates until it has finished.
+pub data Line {
+  sweep: Text,
+  position: Int,
+  nodes: Int,
+  slots_per_frame: Int,
+  backoff_min: Int,
+  backoff_max: Int,
+  frames: Int,
+  seed: Int,
+  successes: Int?,
+  collisions: Int?,
+  idle: Int?,
+  collision_rate: F64?,
+  busy_collision_rate: F64?,
+}
+
+pub Line is Json { writes_null = true }
+
+// Rates go from lowest to highest, and runs that have none come last. Runs that tie stay as they
+// are in `:newest`, which has the latest sweep first and each sweep's runs in the order they were
+// given.
+pub fn compare(state: State, viewer: Viewer, selection: Selection) -> List<Line> {
+  var lines = List<Line>()
+  for id in reverse selected_ids(state, viewer, selection) {
+    for row in state.runs.all().under((viewer.designer(), id)) {
+      lines.push(line_for(id, row.key().2, viewer.open(row.value())))
+    }
+  }
+
+  match selection.order {
+    :newest => {}
+    :collision_rate => lines.sort_by(line => line.collision_rate else F64.infinity())
+    :busy_collision_rate => lines.sort_by(line => line.busy_collision_rate else F64.infinity())
+  }
+
+  lines
+}
+
+// A page that starts past the end is empty.
+pub fn page_of(lines: [Line], offset: Size, limit: Size) -> List<Line> {
+  copy lines[min(offset, lines.size)..].first_items(limit)
+}
+
+// The oldest comes first. This fails with 404 if the viewer doesn't have one that's named.
+fn selected_ids(state: State, viewer: Viewer, selection: Selection) -> List<Text> {
+  if selection.sweep.is_empty() {
+    return state.sweeps.all().under(viewer.designer()).map(row => copy row.key().1)
+  }
+
+  for id in selection.sweep { _ = sweeps.find(state, viewer, id) }
+  Set.of(selection.sweep).keys().sorted()
+}
+
+fn line_for(sweep: Str, position: Int, run: Run) -> Line {
+  Run { config, counts } = run
+  Line {
+    sweep,
+    position,
+    nodes: config.nodes,
+    slots_per_frame: config.slots_per_frame,
+    backoff_min: config.backoff_min,
+    backoff_max: config.backoff_max,
+    frames: config.frames,
+    seed: config.seed,
+    successes: counts?.successes,
+    collisions: counts?.collisions,
+    idle: counts?.idle,
+    collision_rate: if counts is some(found) { collision_rate(found) } else { none },
+    busy_collision_rate: if counts is some(found) { busy_collision_rate(found) } else { none },
+  }
+}
+
+fn collision_rate(counts: Counts) -> F64? { share(counts.collisions, counts.total()) }
+
+// This is none if nobody sent anything.
+fn busy_collision_rate(counts: Counts) -> F64? {
+  share(counts.collisions, counts.successes + counts.collisions)
+}
+
+fn share(part: Int, whole: Int) -> F64? {
+  if whole == 0 { none } else { F64(part) / F64(whole) }
+}
+
+expect collision_rate(Counts { successes: 3, collisions: 1, idle: 4 }) == 0.125
+expect busy_collision_rate(Counts { successes: 3, collisions: 1, idle: 4 }) == 0.25
+expect busy_collision_rate(Counts { idle: 4 }) is none
