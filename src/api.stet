@@ -1,6 +1,8 @@
 // The routes that programs call.
+import csv
 import json { Json }
 import server/http { Accepted, Reply, Request, Response, SignedIn }
+import server/sheets
 import server/verbs { Verbs }
 import ./access
 import ./comparison { Line, Selection }
@@ -14,6 +16,7 @@ pub fn add_routes(edit router: http.Router<Text>) {
   router.read("GET /sweeps/:id", show_sweep)
   router.write("DELETE /sweeps/:id", delete_sweep)
   router.read("GET /runs", list_runs)
+  router.read("GET /runs.csv", download_runs)
 }
 
 data NewSweep is Json { configurations: sweeps.Configs }
@@ -70,5 +73,18 @@ fn list_runs(
   database.read(request, state => {
     lines = comparison.compare(state, access.viewer_for(caller), selection)
     RunsResponse { total: lines.size, runs: comparison.page_of(lines, wanted.offset, wanted.limit) }
+  })
+}
+
+// No cell holds text that a person wrote, so none needs guarding from a spreadsheet.
+fn download_runs(caller: SignedIn<Text>, request: Request, selection: Selection) -> Response {
+  database.read(request, state => {
+    var sheet = csv.Writer.for_programs(',')
+    sheet.write_header<Line>()
+    for line in comparison.compare(state, access.viewer_for(caller), selection) {
+      sheet.write_record(line) catch e { panic("a line always fits its header: {e}") }
+    }
+
+    sheets.download("runs.csv", sheet)
   })
 }

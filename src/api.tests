@@ -1,7 +1,7 @@
 import tasks
 import server/scenarios { becomes_true, checkpoint, set_disk_fault, stored_rows, wait }
 import ./main
-import ./scenes { finished_runs, sign_up, start_sweep }
+import ./scenes { finished_runs, fixed_config, run_sweep, sign_up, small_config, start_sweep }
 
 with scenarios
 
@@ -49,5 +49,26 @@ test "when two requests delete a running sweep, only one succeeds" {
     expect statuses.has(204) and statuses.has(404)
     wait(1s)
     expect stored_rows("sweeps").is_empty() and stored_rows("runs").is_empty()
+  })
+}
+
+test "the CSV file has a row for each run that's chosen, with empty cells for what isn't known" {
+  scenarios.run(main.main, () => {
+    ann = sign_up("ann")
+    header = "sweep,position,nodes,slots_per_frame,backoff_min,backoff_max,frames,seed,"
+      + "successes,collisions,idle,collision_rate,busy_collision_rate\r\n"
+    expect ann.get("/runs.csv").body == header
+
+    done = run_sweep(ann, [small_config(1), fixed_config(1000, seed: -5)])
+    set_disk_fault(:slow(1s))
+    waiting = start_sweep(ann, 1)
+    expect ann.get("/runs.csv?sweep={waiting}").body == "{header}{waiting},0,5,8,0,7,100,1,,,,,\r\n"
+
+    reply = ann.get("/runs.csv?sweep={done}&order=collision_rate")
+    expect reply.header("content-disposition").contains("runs.csv")
+    expect reply.body
+      == header
+        + "{done},1,2,4,1000,1000,10,-5,0,0,40,0,\r\n"
+        + "{done},0,5,8,0,7,100,1,282,99,419,0.12375,0.25984251968503935\r\n"
   })
 }

@@ -1,4 +1,5 @@
 // Puts runs side by side, with their collision rates.
+import csv
 import json { Json }
 import server/http
 import ./access { Viewer }
@@ -29,6 +30,7 @@ pub data Line {
 }
 
 pub Line is Json { writes_null = true }
+pub Line is csv.Csv
 
 // Rates go from lowest to highest, and runs that have none come last. Runs that tie stay as they
 // are in `:newest`, which has the latest sweep first and each sweep's runs in the order they were
