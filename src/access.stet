@@ -12,6 +12,12 @@ pub fn viewer_for(caller: http.SignedIn<Text>) -> Viewer {
   Viewer { reader: private_rows.read_as(caller.id) }
 }
 
+pub fn viewer_on_public_route(caller: http.PublicCaller<Text>) -> Viewer {
+  claim result.reader.owner == caller.id
+
+  Viewer { reader: private_rows.read_as(caller.id) }
+}
+
 // The designer that a change is for, which a handler can't choose.
 pub fn writer_for(tx: Tx) -> Viewer {
   claim result.reader.owner == tx.user_id

@@ -17,13 +17,19 @@ import ./api
 import ./runner
 import ./state { database }
 import ./sweeps
+import ./web/home
 
 // With the claims in access.stet, this shows that a saved row is only opened for its owner.
-claim never uses private_rows.read_as except [access.viewer_for, access.writer_for]
+claim never uses private_rows.read_as except [
+  access.viewer_for,
+  access.viewer_on_public_route,
+  access.writer_for,
+]
 
 fn add_routes(edit router: http.Router<Text>) {
   accounts.add_routes(edit router)
   api.add_routes(edit router)
+  home.add_routes(edit router)
   runner.run_in_background(edit router)
   router.health("/healthz", () => true)
 }

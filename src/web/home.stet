@@ -1,0 +1,38 @@
+// The comparison page.
+import server/http { Anyone, IfSignedIn, Request, Response }
+import server/verbs { Verbs }
+import ../access
+import ../comparison { Selection }
+import ../state { database }
+import ./layout
+import ./results
+import ./sign_in
+
+const style: Literal = embed "style.css"
+
+pub fn add_routes(edit router: http.Router<Text>) {
+  router.read("GET /style.css", (_: Anyone) => http.asset("text/css; charset=utf-8", style))
+  router.with_errors(
+    (_, failure) => layout.error_page(failure),
+    group => {
+      group.read("GET /", show)
+      sign_in.add_routes(edit group)
+    },
+  )
+}
+
+data Position is http.Query { offset: Size = 0 }
+
+fn show(
+  visitor: IfSignedIn<Text>,
+  request: Request,
+  selection: Selection,
+  position: Position,
+) -> Response {
+  caller = visitor.caller else return sign_in.form()
+  content = database.read(request, state => {
+    results.render(state, access.viewer_on_public_route(caller), selection, position.offset)
+  })
+
+  layout.respond(200, none, sign_in.sign_out_button(), content)
+}
