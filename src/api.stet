@@ -3,6 +3,7 @@ import csv
 import json { Json }
 import server/http { Accepted, Reply, Request, Response, SignedIn }
 import server/sheets
+import server/updates
 import server/verbs { Verbs }
 import ./access
 import ./comparison { Line, Selection }
@@ -17,6 +18,7 @@ pub fn add_routes(edit router: http.Router<Text>) {
   router.write("DELETE /sweeps/:id", delete_sweep)
   router.read("GET /runs", list_runs)
   router.read("GET /runs.csv", download_runs)
+  router.stream("GET /updates", watch)
 }
 
 data NewSweep is Json { configurations: sweeps.Configs }
@@ -87,4 +89,9 @@ fn download_runs(caller: SignedIn<Text>, request: Request, selection: Selection)
 
     sheets.download("runs.csv", sheet)
   })
+}
+
+// Sends an event at once, and whenever one of the caller's sweeps is added, advances or is deleted.
+fn watch(caller: SignedIn<Text>, edit out: http.Stream, request: Request) {
+  updates.notify_on_change(request, caller.id, edit out, () => database.state().revision(caller.id))
 }

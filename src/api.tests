@@ -1,5 +1,5 @@
 import tasks
-import server/scenarios { becomes_true, checkpoint, set_disk_fault, stored_rows, wait }
+import server/scenarios { OpenStream, becomes_true, checkpoint, set_disk_fault, stored_rows, wait }
 import ./main
 import ./scenes { finished_runs, fixed_config, run_sweep, sign_up, small_config, start_sweep }
 
@@ -70,5 +70,28 @@ test "the CSV file has a row for each run that's chosen, with empty cells for wh
       == header
         + "{done},1,2,4,1000,1000,10,-5,0,0,40,0,\r\n"
         + "{done},0,5,8,0,7,100,1,282,99,419,0.12375,0.25984251968503935\r\n"
+  })
+}
+
+fn is_told(live: OpenStream) -> Bool {
+  event = live.next(3s)
+  event.end is not :gave_up and event.header("event") == "changed"
+}
+
+test "an open page is told of each change to its designer's sweeps, and of no others" {
+  scenarios.run(main.main, () => {
+    (ann, bo) = (sign_up("ann"), sign_up("bo"))
+    (live, other) = (ann.stream("/updates"), bo.stream("/updates"))
+    expect is_told(live) and is_told(other)
+
+    set_disk_fault(:slow(1s))
+    id = start_sweep(ann, 1)
+    expect is_told(live) and finished_runs(ann, id) == 0
+    expect is_told(live) and finished_runs(ann, id) == 1
+    expect not is_told(live)
+
+    expect ann.delete("/sweeps/{id}").status() == 204
+    expect is_told(live)
+    expect not is_told(other)
   })
 }

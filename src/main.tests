@@ -55,7 +55,7 @@ fn set_up_customer(name: Str) -> Customer {
 
 test "each route keeps designers apart" with scenarios {
   set_time_limit(5m)
-  access_test.run(with_server, set_up_customer, [:shared("/style.css")])
+  access_test.run(with_server, set_up_customer, [:shared("/style.css"), :shared("/live.js")])
 }
 
 test "no sequence of requests breaks a rule" (seed: request_search.Seed) with scenarios {

@@ -55,7 +55,7 @@ test "a designer who leaves in the middle of a sweep leaves nothing behind" {
     expect ann.delete("/me").status() == 204
 
     wait(1m)
-    expect stored_rows("sweeps").is_empty() and stored_rows("runs").is_empty()
+    for name in ["sweeps", "runs", "revisions"] { expect stored_rows(name).is_empty() }
   })
 }
 

@@ -23,6 +23,9 @@ pub type RunKey = (Text, Text, Int)
 pub type State {
   pub sweeps: store.Table<SweepKey, Private<Sweep>> = store.Table(),
   pub runs: store.Table<RunKey, Private<Run>> = store.Table(),
+
+  // For each designer, a number that rises whenever their sweeps change. Open pages watch it.
+  revisions: store.Table<Text, Int> = store.Table(),
 }
 
 pub State is store.Tables
@@ -33,20 +36,33 @@ const max_runs_per_designer = 100_000
 
 // Deletes a removed member's rows. The library calls it as that member.
 pub fn State.remove_member(edit self, edit tx: Tx, _member_id: Str) {
-  State { sweeps: _, runs: _ } = self  // A new table won't compile until it's listed here.
+  // A new table won't compile until it's listed here.
+  State { sweeps: _, runs: _, revisions: _ } = self
   _ = @sweeps.remove_range(:under(tx.user_id))
   _ = @runs.remove_range(:under(tx.user_id))
+  @revisions.remove(tx.user_id)
 }
+
+pub fn State.revision(self, designer: Str) -> Int { @revisions.get(designer) else 0 }
 
 pub State is saved_state.Stored {
   keeps_members = true
   keeps_jobs = true
 
+  // This is here and not in each route, so that none can forget to tell the open pages.
+  fn add_to_change(before: State, edit after: State, edit tx: Tx) {
+    is_unchanged = after.sweeps.all_changes(before.sweeps, (_, _, _) => false)
+    is_leaving = tx.members.get(tx.user_id) is none
+    if is_unchanged or is_leaving { return }
+    after.revisions.put(tx.user_id, before.revision(tx.user_id) + 1)
+  }
+
   fn rules(before: State, after: State, edit tx: Tx) {
-    State { sweeps, runs } = after  // A new table won't compile until it's listed here.
+    State { sweeps, runs, revisions } = after  // A new table won't compile until it's listed here.
 
     only_own_rows = sweeps.all_changes(before.sweeps, ((owner, _), _, _) => owner == tx.user_id)
       and runs.all_changes(before.runs, ((owner, _, _), _, _) => owner == tx.user_id)
+      and revisions.all_changes(before.revisions, (owner, _, _) => owner == tx.user_id)
     tx.guard_rule("a designer can change only their own rows", only_own_rows)
 
     true_owner = sweeps.all_new_values(before.sweeps, row => row.owner, id => id == tx.user_id)

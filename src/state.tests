@@ -40,6 +40,7 @@ test "a designer can change only their own rows" {
   expect not is_allowed("bo", state => add_run(edit state, "ann", 2))
   expect is_allowed("ann", state => state.sweeps.remove(("ann", "s")))
   expect not is_allowed("bo", state => state.sweeps.remove(("ann", "s")))
+  expect not is_allowed("bo", state => state.revisions.put("ann", 9))
 }
 
 test "a row belongs to the designer it was saved for" {

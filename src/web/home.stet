@@ -9,9 +9,11 @@ import ./results
 import ./sign_in
 
 const style: Literal = embed "style.css"
+const script: Literal = embed "live.js"
 
 pub fn add_routes(edit router: http.Router<Text>) {
   router.read("GET /style.css", (_: Anyone) => http.asset("text/css; charset=utf-8", style))
+  router.read("GET /live.js", (_: Anyone) => http.asset("text/javascript; charset=utf-8", script))
   router.with_errors(
     (_, failure) => layout.error_page(failure),
     group => {
@@ -34,5 +36,9 @@ fn show(
     results.render(state, access.viewer_on_public_route(caller), selection, position.offset)
   })
 
-  layout.respond(200, none, sign_in.sign_out_button(), content)
+  layout.respond(200, none, sign_in.sign_out_button(), """
+    <link rel="canonical" href="{results.address("/", selection, position.offset)}">
+    <section id="results">{content}</section>
+    <script type="module" src="/live.js"></script>
+    """)
 }
