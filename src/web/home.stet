@@ -1,9 +1,11 @@
 // The comparison page.
-import server/http { Anyone, IfSignedIn, Request, Response }
+import server/http { Anyone, IfSignedIn, Request, Response, SignedIn }
 import server/verbs { Verbs }
 import ../access
 import ../comparison { Selection }
 import ../state { database }
+import ../sweeps
+import ./grid { Grid }
 import ./layout
 import ./results
 import ./sign_in
@@ -18,6 +20,8 @@ pub fn add_routes(edit router: http.Router<Text>) {
     (_, failure) => layout.error_page(failure),
     group => {
       group.read("GET /", show)
+      group.write("POST /forms/sweeps", submit)
+      group.write("POST /forms/sweeps/:id/delete", delete)
       sign_in.add_routes(edit group)
     },
   )
@@ -37,8 +41,30 @@ fn show(
   })
 
   layout.respond(200, none, sign_in.sign_out_button(), """
+    {grid.example.form()}
     <link rel="canonical" href="{results.address("/", selection, position.offset)}">
     <section id="results">{content}</section>
     <script type="module" src="/live.js"></script>
     """)
+}
+
+// A form that's refused comes back as it was typed.
+fn submit(caller: SignedIn<Text>, request: Request, typed: Grid) -> Response {
+  {
+    configs = typed.configs()
+    database.write(request, caller, (state, tx) => {
+      _ = sweeps.submit(edit state, edit tx, configs)
+      http.redirect("/")
+    })
+  } catch e {
+    layout.respond(e.status, e.public_message(), sign_in.sign_out_button(), typed.form())
+      .with_failure(e)
+  }
+}
+
+fn delete(caller: SignedIn<Text>, request: Request, id: Str) -> Response {
+  database.write(request, caller, (state, tx) => {
+    sweeps.delete(edit state, edit tx, id)
+    http.redirect("/")
+  })
 }

@@ -1,4 +1,4 @@
-import server/scenarios { anonymous, set_disk_fault }
+import server/scenarios { anonymous, set_disk_fault, wait }
 import ../main
 import ../scenes { fixed_config, run_sweep, sign_up, small_config, start_sweep }
 
@@ -50,5 +50,36 @@ test "a long comparison comes in pages" {
     expect first.contains("Runs 1 to 200 of 201") and first.contains("offset=200'>Next")
     expect last.contains("Runs 201 to 201 of 201") and last.contains("Previous")
     expect not first.contains("Previous") and not last.contains("Next")
+  })
+}
+
+test "a sweep is submitted and deleted from the page, but not from another site's" {
+  scenarios.run(main.main, () => {
+    var browser = anonymous().with_cookies()
+    _ = browser.post("/forms/join", "name=ann&password=a+long+password")
+    form = "nodes=5&slots=8&windows=0-7&frames=100&seeds=1..3"
+    expect browser.post_cross_site("/forms/sweeps", form).status() == 403
+    expect browser.post("/forms/sweeps", form).contains("Runs 1 to 3 of 3")
+    wait(1s)
+    expect browser.get("/").contains("<td>282<td>99<td>419")
+
+    id = browser.get("/sweeps").text_at("sweeps.0.id")
+    expect browser.post_cross_site("/forms/sweeps/{id}/delete", "").status() == 403
+    expect browser.post("/forms/sweeps/{id}/delete", "").contains("You have no runs yet.")
+  })
+}
+
+test "a form that's refused says why, and keeps what was typed" {
+  scenarios.run(main.main, () => {
+    ann = sign_up("ann")
+    for (frames, reason) in [("1,500", "Frames must be"), ("1000000000", "can't be above")] {
+      reply =
+        ann.post("/forms/sweeps", "nodes=5&slots=8&windows=0-7&frames={frames}&seeds=1", :form)
+      expect reply.status() == 400
+        and reply.contains(reason)
+        and reply.contains("value=\"{frames}\"")
+    }
+
+    expect ann.get("/runs").int_at("total") == 0
   })
 }

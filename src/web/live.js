@@ -47,3 +47,9 @@ function listen() {
 
 document.addEventListener("visibilitychange", listen);
 listen();
+
+results.addEventListener("submit", (event) => {
+  if (event.target.matches(".delete") && !confirm("Delete this sweep and its results?")) {
+    event.preventDefault();
+  }
+});

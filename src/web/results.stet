@@ -20,7 +20,7 @@ pub fn render(state: State, viewer: Viewer, selection: Selection, offset: Size) 
   """
     <h2>Recent sweeps</h2>
     <div class="scroll"><table>
-      <tr><th>Sweep<th>Submitted<th>Finished runs<th></tr>
+      <tr><th>Sweep<th>Submitted<th>Finished runs<th><th></tr>
       {sweep_rows}
     </table></div>
     <h2>Runs</h2>
@@ -67,7 +67,8 @@ fn sweep_row(id: Text, sweep: Sweep, selection: Selection) -> Html {
   """
     <tr><td>{sweep_link(id)}<td>{time.format(sweep.submitted_at)}
       <td>{sweep.finished} of {sweep.runs} <progress value="{sweep.finished}" max="{sweep.runs}"></progress>
-      <td><a href="{address("/", Selection { ..selection, sweep: chosen })}">{label}</a></tr>
+      <td><a href="{address("/", Selection { ..selection, sweep: chosen })}">{label}</a>
+      <td><form class="delete" method="post" action="/forms/sweeps/{id}/delete"><button>Delete</button></form></tr>
     """
 }
 
