@@ -34,13 +34,13 @@ pub const database = saved_state.Database<State>.new()
 
 const max_runs_per_designer = 100_000
 
-// Deletes a removed member's rows. The library calls it as that member.
-pub fn State.remove_member(edit self, edit tx: Tx, _member_id: Str) {
-  // A new table won't compile until it's listed here.
-  State { sweeps: _, runs: _, revisions: _ } = self
-  _ = @sweeps.remove_range(:under(tx.user_id))
-  _ = @runs.remove_range(:under(tx.user_id))
+// Deletes a batch of a removed member's rows, and returns true if there may be more. The library
+// calls it as that member. The sweeps go first, since one that's still running needs its runs.
+pub fn State.remove_member(edit self, edit tx: Tx, _member_id: Str) -> Bool {
+  State { sweeps: _, runs: _, revisions: _ } = self  // A new table won't compile until it's listed.
   @revisions.remove(tx.user_id)
+  not @sweeps.remove_range(:under(tx.user_id), limit: 1000).is_empty()
+    or not @runs.remove_range(:under(tx.user_id), limit: 1000).is_empty()
 }
 
 pub fn State.revision(self, designer: Str) -> Int { @revisions.get(designer) else 0 }

@@ -72,7 +72,8 @@ test "a removed member's rows are deleted, and nobody else's are" {
     add_run(edit state, owner, 0)
   }
 
-  state.remove_member(edit tx, "ann")
+  for position in 1..2500 { add_run(edit state, "ann", position) }
+  while state.remove_member(edit tx, "ann") {}
   expect state.sweeps.size() == 1 and state.sweeps.has(("bo", "s"))
   expect state.runs.size() == 1 and state.runs.has(("bo", "s", 0))
 }
