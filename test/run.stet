@@ -1,0 +1,100 @@
+// Tries the built server, for what a simulation can't show: real time, real files and the largest
+// sweep.
+import exec
+import json { Json }
+import settings
+import tasks
+import unix
+import web
+import ../src/configuration { Config }
+
+data Sweep is Json { id: Text, runs: Int, finished: Int }
+data NewSweep is Json { configurations: List<Config> }
+data Designer { api: web.Client, cookie: Text }
+
+// Starts the server, and waits until it says that it's ready.
+fn start() -> exec.Child {
+  program = settings.program("PROGRAM") else panic("PROGRAM isn't set")
+  options = exec.Start { output: :pipe, error: :inherit, overrides: exec.any_environment() }
+  :started(server) = exec.start(program, options) else panic("the server didn't start")
+  if Exec.stream(server, :output)?.next() is none { panic("the server didn't start") }
+  server
+}
+
+fn sign_up(api: web.Client, name: Str) -> Designer {
+  login = json.object().put("name", name).put("password", "a long password").finish()
+  reply = api.post("/join", :json(login))
+  cookie = reply.headers.get("set-cookie") else panic("signing up set no cookie")
+  Designer { api, cookie: cookie.cut(';').0 }
+}
+
+fn Designer.call(self, method: Str, path: Url, body: web.Body = :empty) -> List<u8> {
+  request = web.Request {
+    method,
+    body,
+    headers: [("cookie", @cookie)],
+    credential_headers: web.allow_credential_headers(),
+  }
+
+  @api.request(path, request).body
+}
+
+fn Designer.submit(self, configurations: List<Config>) -> Text {
+  body = json.encode(NewSweep { configurations })
+  json.decode<Sweep>(@call("POST", "/sweeps", :json(body))).id
+}
+
+fn Designer.sweep(self, id: Str) -> Sweep { json.decode<Sweep>(@call("GET", "/sweeps/{id}")) }
+
+fn Designer.await_sweep(self, id: Str, limit: Duration) {
+  deadline = Clock.monotonic() + limit
+  runs = @sweep(id).runs
+  while @sweep(id).finished < runs {
+    if Clock.monotonic() > deadline { panic("a sweep didn't finish in {limit}") }
+    _ = tasks.sleep(20ms)
+  }
+}
+
+// The sweep's CSV file, without its id, so that two sweeps can be compared.
+fn Designer.results(self, id: Str) -> Text {
+  @call("GET", "/runs.csv?sweep={id}").utf8_lossy().replace(id, "")
+}
+
+fn config(frames: Int, seed: Int) -> Config {
+  Config { nodes: 5, slots_per_frame: 5, backoff_min: 0, backoff_max: 6, frames, seed }
+}
+
+fn main() {
+  url = settings.url("URL") else panic("URL isn't set")
+  api = web.Client { site: web.site(url) }
+  var server = start()
+  (ann, bo) = (sign_up(api, "ann"), sign_up(api, "bo"))
+
+  // The largest sweep gives the same counts whether or not the server is killed during it.
+  largest = List.filled_by(10_000, seed => config(5000, seed))
+  interrupted = ann.submit(largest)
+  while ann.sweep(interrupted).finished == 0 { _ = tasks.sleep(5ms) }
+  _ = exec.stop(server, :kill, 0s)
+  server = start()
+  undisturbed = bo.submit(largest)
+  ann.await_sweep(interrupted, 2m)
+  bo.await_sweep(undisturbed, 2m)
+  if ann.results(interrupted).lines().size != 10_001 { panic("the CSV file lacks rows") }
+  if ann.results(interrupted) != bo.results(undisturbed) { panic("the counts differ") }
+
+  // Ann fills every worker with the longest runs. Bo's run ends before any of hers does.
+  endless = ann.submit(List.filled_by(1000, seed => config(1_000_000_000, seed)))
+  _ = tasks.sleep(500ms)
+  bo.await_sweep(bo.submit([config(2_000_000, 1)]), 10s)
+  if ann.sweep(endless).finished > 0 { panic("Bo waited for one of Ann's runs") }
+
+  // Deleting her sweep stops its runs, which would otherwise hold up her next one.
+  _ = ann.call("DELETE", "/sweeps/{endless}")
+  ann.await_sweep(ann.submit([config(100, 1)]), 10s)
+
+  // On Windows, :term is a kill.
+  stopped = exec.stop(server, :term, 10s)
+  if stopped is not :exited(0) and Process.system() is not :windows {
+    panic("the server didn't stop cleanly")
+  }
+}
