@@ -42,7 +42,7 @@ fn show(
 
   layout.respond(200, none, sign_in.sign_out_button(), """
     {grid.example.form()}
-    <link rel="canonical" href="{results.address("/", selection, position.offset)}">
+    <a id="address" href="{results.address("/", selection, position.offset)}" hidden></a>
     <section id="results">{content}</section>
     <script type="module" src="/live.js"></script>
     """)

@@ -13,9 +13,10 @@ test "a browser signs up, out and in again" {
     expect browser.post("/forms/logout", "").contains("Create an account")
 
     taken = browser.post("/forms/join", credentials)
-    expect taken.status() == 409 and taken.contains("taken")
+    expect taken.status() == 409 and taken.contains("That name is taken.")
     wrong = browser.post("/forms/login", "name=<ann>&password=a+wrong+password")
-    expect wrong.status() == 401 and wrong.body.contains(`value="&lt;ann&gt;"`)
+    expect wrong.status() == 401 and wrong.contains("The name or the password is wrong.")
+    expect wrong.body.contains(`value="&lt;ann&gt;"`)
     expect browser.post("/forms/login", credentials).contains("You have no runs yet.")
   })
 }

@@ -1,7 +1,7 @@
 // Keeps the comparison up to date. The server only says that something changed, and this then
 // fetches the page again, at most once a second.
 const results = document.getElementById("results");
-const address = document.querySelector("link[rel=canonical]").href;
+const address = document.getElementById("address").href;
 const pause = (ms) => new Promise((resolve) => setTimeout(resolve, ms));
 let isStale = false;
 let isRefreshing = false;

@@ -60,5 +60,12 @@ fn log_out(caller: SignedIn<Text>, request: Request) -> Response {
 }
 
 fn refusal(failure: error.Error, name: Str) -> Response {
-  form(failure.status, failure.public_message(), name).with_failure(failure)
+  // The library gives these two only a code.
+  problem: Text = match failure.client_code() {
+    "taken" => "That name is taken."
+    "bad_password" => "The name or the password is wrong."
+    else => failure.public_message()
+  }
+
+  form(failure.status, problem, name).with_failure(failure)
 }
