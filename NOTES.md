@@ -13,3 +13,10 @@
 5. A colleague's large sweep doesn't hold up my single run.
 6. A sweep that was accepted gets finished, even after a crash, and its results never change.
 7. Nobody else can see or change my sweeps.
+
+## Other rules
+- Runs that tie in a rate keep the order of `newest`, and runs with no rate come last.
+- A run that a restart cuts short begins again from its first frame.
+- Deleting a sweep stops its runs, and deleting an account deletes its sweeps.
+- Each designer has up to 8 runs in progress, and the server up to 512. Past that, a new run waits for one to end, so a designer's single run can wait for one of their own long ones.
+- The page lists the 10 newest sweeps and any others that are being compared, and 200 runs at a time. It refreshes at most once a second, and not while its tab is hidden.
