@@ -1,6 +1,7 @@
-import server/scenarios { anonymous, set_disk_fault, wait }
+import server/scenarios { anonymous, becomes_true, set_disk_fault, wait }
+import ../configuration { Config }
 import ../main
-import ../scenes { fixed_config, run_sweep, sign_up, small_config, start_sweep }
+import ../scenes { finished_runs, fixed_config, run_sweep, sign_up, small_config, start_sweep }
 
 with scenarios
 
@@ -40,6 +41,100 @@ test "the page shows the chosen runs side by side" {
 
     missing = ann.get("/?sweep=nothing")
     expect missing.status() == 404 and missing.contains("Back to your runs")
+  })
+}
+
+// What a person sees of some HTML.
+fn without_tags(source: Str) -> Text {
+  source.split('<').map(piece => piece.cut('>').1 else piece).join("").trim()
+}
+
+// The rows of the table that has this title, each as a map from a heading to the text under it.
+fn table_in(page: Str, title: Str) -> List<Map<Text, Text>> {
+  rest = page.cut_text("<h2>{title}</h2>").1 else panic("the page has no {title}")
+  rows = rest.cut_text("</table>").0.split_text("<tr>").list()
+  headings = cells_in(rows[1], "<th>")
+  rows[2..].map(row => {
+    cells = cells_in(row, "<td>")
+    expect cells.size == headings.size
+    Map.of_pairs(List.filled_by(cells.size, at => (headings[at], cells[at])))
+  })
+}
+
+fn cells_in(row: Str, tag: Str) -> List<Text> {
+  row.split_text(tag).list()[1..].map(cell => without_tags(cell))
+}
+
+// No two of these numbers are equal, so that any swap shows. The counts are those that
+// simulation.tests has from a separate program.
+test "each of a run's numbers is under its own heading" {
+  scenarios.run(main.main, () => {
+    ann = sign_up("ann")
+    config = Config {
+      nodes: 10,
+      slots_per_frame: 16,
+      backoff_min: 0,
+      backoff_max: 15,
+      frames: 1000,
+      seed: 42,
+    }
+
+    id = run_sweep(ann, [config])
+
+    page = ann.get("/").body
+    expect table_in(page, "Runs") == [
+      Map<Text, Text>.of_pairs([
+        ("Sweep", id.last_bytes(6)),
+        ("Nodes", "10"),
+        ("Slots per frame", "16"),
+        ("Backoff", "0–15"),
+        ("Frames", "1,000"),
+        ("Seed", "42"),
+        ("Successes", "5,604"),
+        ("Collisions", "2,013"),
+        ("Idle", "8,383"),
+        ("Collision rate, of all slots", "12.58%"),
+        ("Of busy slots", "26.43%"),
+      ]),
+    ]
+    expect page.contains("12.58%<meter value='0.1258'>")
+    expect page.contains("26.43%<meter value='0.2643'>")
+  })
+}
+
+test "a sweep's row says how many of its runs have finished" {
+  scenarios.run(main.main, () => {
+    ann = sign_up("ann")
+    set_disk_fault(:slow(1s))
+    id = start_sweep(ann, 100)
+    expect becomes_true(10s, () => finished_runs(ann, id) > 0)
+
+    page = ann.get("/").body
+    finished = 100 - page.count("Not finished yet")
+    expect 0 < finished < 100
+    expect table_in(page, "Recent sweeps")[0]["Finished runs"] == "{finished} of 100"
+    expect page.contains("<progress value=\"{finished}\" max=\"100\">")
+  })
+}
+
+test "each link that orders the runs does what its label says" {
+  scenarios.run(main.main, () => {
+    ann = sign_up("ann")
+
+    // In the second every beacon collides, but in few slots. In the third nobody sends.
+    narrow = Config { ..fixed_config(0, seed: 2), slots_per_frame: 100 }
+    _ = run_sweep(ann, [small_config(1), narrow, fixed_config(1000, seed: 3)])
+
+    for (label, heading, column) in [
+      ("Newest first", "Seed", "1, 2, 3"),
+      ("Lowest rate of all slots", "Collision rate, of all slots", "0.00%, 1.00%, 12.38%"),
+      ("Lowest rate of busy slots", "Of busy slots", "25.98%, 100.00%, Nothing sent"),
+    ] {
+      link = ann.get("/").body.split_text("<a href='").first_where(a => a.contains(">{label}</a>"))
+        else panic("no link says {label}")
+      rows = table_in(ann.get(link.cut('\'').0).body, "Runs")
+      expect rows.map(row => row[heading]).join(", ") == column
+    }
   })
 }
 
