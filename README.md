@@ -49,5 +49,4 @@ Only tested:
 - That both ends of a window are drawn.
 - That the counts are saved with the right run, and the rates, order, JSON, CSV and HTML that show them.
 - That an accepted sweep finishes despite crashes and disk faults, that a large sweep doesn't hold up a colleague's run, and that each change sends an event.
-
-The page's script, src/web/live.js, has no automated test.
+- That the page refreshes. test/live.sh runs its script in Node.js, against the built server and a stand-in for a browser, so no test sees the page drawn. It's skipped unless `nodejs` is on the PATH, or `NODE` names the program.

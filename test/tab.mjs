@@ -1,0 +1,130 @@
+// Stands in for a browser's tab. It loads a page from the real server and runs that page's script,
+// whose requests and event streams are real too. Its timers run only when a test calls `pass`.
+import vm from "node:vm";
+
+class Listeners {
+  handlers = [];
+  addEventListener(type, handler) { this.handlers.push({ type, handler }); }
+  emit(type, event = { target: this }) {
+    for (const each of this.handlers) if (each.type === type) each.handler(event);
+  }
+}
+
+// An element's content is kept as one piece of HTML.
+class Element extends Listeners {
+  constructor(content, href) {
+    super();
+    this.childNodes = [content];
+    this.href = href;
+  }
+
+  replaceChildren(...nodes) { this.childNodes = nodes; }
+}
+
+class Document extends Listeners {
+  hidden = false;
+  elements = new Map();
+
+  constructor(html) {
+    super();
+    for (const [, , id, rest, content] of html.matchAll(/<(\w+) id="(\w+)"([^>]*)>(.*?)<\/\1>/gs)) {
+      const href = rest.match(/href="([^"]*)"/)?.[1].replaceAll("&amp;", "&");
+      this.elements.set(id, new Element(content, href));
+    }
+  }
+
+  getElementById(id) { return this.elements.get(id) ?? null; }
+}
+
+class EventSource extends Listeners {
+  static CLOSED = 2;
+  readyState = 0;
+  received = 0;
+  stop = new AbortController();
+
+  constructor(path, fetch) {
+    super();
+    this.read(fetch(path, { signal: this.stop.signal })).catch((failure) => {
+      if (!this.stop.signal.aborted) throw failure;
+    });
+  }
+
+  async read(reply) {
+    const response = await reply;
+    if (!response.ok) {
+      this.readyState = EventSource.CLOSED;
+      return this.emit("error");
+    }
+
+    this.readyState = 1;
+    let unread = "";
+    for await (const text of response.body.pipeThrough(new TextDecoderStream())) {
+      const events = (unread + text).split("\n\n");
+      unread = events.pop();
+
+      // A browser drops an event that has no data.
+      for (const event of events.filter((each) => /^data/m.test(each))) {
+        this.received += 1;
+        this.emit(event.match(/^event: ?(.*)$/m)?.[1] ?? "message");
+      }
+    }
+  }
+
+  close() {
+    this.readyState = EventSource.CLOSED;
+    this.stop.abort();
+  }
+}
+
+export class Tab {
+  now = 0;
+  timers = [];
+  streams = [];
+  refreshTimes = [];
+  navigatedTo = null;
+  confirms = true;
+
+  // Each of these answers one of the script's next requests, in place of the server.
+  faults = [];
+
+  static async open(fetch, path) {
+    const tab = new Tab();
+    const html = await (await fetch(path)).text();
+    const script = await (await fetch(html.match(/<script type="module" src="([^"]*)"/)[1])).text();
+    tab.document = new Document(html);
+
+    const send = async (...request) => (tab.faults.shift() ?? fetch)(...request);
+    vm.runInNewContext(`"use strict"; ${script}`, {
+      document: tab.document,
+      location: { assign: (address) => { tab.navigatedTo = address; } },
+      confirm: () => tab.confirms,
+      setTimeout: (run, ms) => { tab.timers.push({ due: tab.now + ms, run }); },
+      fetch: (address) => { tab.refreshTimes.push(tab.now); return send(address); },
+      DOMParser: class { parseFromString(text) { return new Document(text); } },
+      EventSource: class extends EventSource {
+        constructor(address) { super(address, send); tab.streams.push(this); }
+      },
+    });
+
+    return tab;
+  }
+
+  get results() { return this.document.getElementById("results"); }
+  get openStreams() { return this.streams.filter((each) => each.readyState !== EventSource.CLOSED); }
+  shows(text) { return this.results.childNodes.join("").includes(text); }
+
+  async pass(ms) {
+    this.now += ms;
+    const due = this.timers.filter((timer) => timer.due <= this.now);
+    this.timers = this.timers.filter((timer) => timer.due > this.now);
+    for (const timer of due) timer.run();
+    await new Promise((resolve) => setImmediate(resolve));
+  }
+
+  setHidden(hidden) {
+    this.document.hidden = hidden;
+    this.document.emit("visibilitychange");
+  }
+
+  close() { for (const stream of this.streams) stream.close(); }
+}
