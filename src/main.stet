@@ -2,6 +2,7 @@
 // NOTES.md has the rules that must always hold, and README.md says how each one is checked.
 
 import cores
+import error
 import settings
 import system
 import server/auth
@@ -15,6 +16,7 @@ import ./access
 import ./accounts
 import ./api
 import ./runner
+import ./simulation { Simulation }
 import ./state { database }
 import ./sweeps
 import ./web/home
@@ -30,7 +32,6 @@ fn add_routes(edit router: http.Router<Text>) {
   accounts.add_routes(edit router)
   api.add_routes(edit router)
   home.add_routes(edit router)
-  runner.run_in_background(edit router)
   router.health("/healthz", () => true)
 }
 
@@ -38,8 +39,11 @@ fn sign_in(request: http.SignInRequest) -> auth.SignIn<Text> {
   members.identify_caller(request, database.members())
 }
 
+fn main() { serve(runner.run_slice) }
+
 // HOSTS lists the names that the server answers to, and DATA is the folder for its data.
-fn main() {
+// `run_slice` is what a worker does, which a test replaces with one that takes simulated time.
+pub fn serve(run_slice: concurrent fn(Simulation) -> Simulation fails error.Error) {
   system.private_file_modes()  // so that this machine's other users can't read what it saves
   host = settings.host("HOST") else "127.0.0.1"
   port = settings.port("PORT") else 8080
@@ -59,15 +63,10 @@ fn main() {
       settings.Given = settings.give(sweeps.RunLimit { max_steps }),
       runner.Slices = work_queue.new(runner.slice_capacity) {
     cores.each(config.core_count(port), _ => {
-      http.serve(
-        host,
-        port,
-        http_config,
-        sign_in,
-        http.coded_errors,
-        add_routes,
-        store: database.upkeep(),
-      )
+      http.serve(host, port, http_config, sign_in, http.coded_errors, router => {
+        add_routes(edit router)
+        runner.run_in_background(edit router, run_slice)
+      }, store: database.upkeep())
     })
   }
 }

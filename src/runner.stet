@@ -34,10 +34,13 @@ const job_options = jobs.Options {
   max_concurrent_per_owner: 8,
 }
 
-pub fn run_in_background(edit router: http.Router<Text>) {
-  router.background(
-    () => tasks.each_index(cores.count(), _ => work_queue.worker(Slices, run_slice))
-  )
+pub fn run_in_background(
+  edit router: http.Router<Text>,
+  work: concurrent fn(Simulation) -> Simulation fails error.Error,
+) {
+  from work
+
+  router.background(() => tasks.each_index(cores.count(), _ => work_queue.worker(Slices, work)))
 
   database.background(edit router, operator => {
     RunJobs {}.run(
@@ -68,7 +71,7 @@ fn simulate_run(job: RunJob) -> Counts? {
 // The work queue tells designers apart by a number, which mustn't be 0.
 fn tenant_number(designer: Str) -> Int { Int(sha256.sha256(designer).load_le64(0) >> 2) + 1 }
 
-fn run_slice(progress: Simulation) -> Simulation {
+pub fn run_slice(progress: Simulation) -> Simulation {
   advanced = cores.compute(() => after_slice(progress))
   advanced else fail error.unavailable("the run was interrupted")
 }

@@ -1,7 +1,12 @@
 import tasks
-import server/scenarios { becomes_true, kill, set_disk_fault, start, stored_rows, wait }
+import server/scenarios {
+  TestClient, becomes_true, kill, power_loss, send_sigterm, set_disk_fault, start, stored_rows,
+  wait,
+}
+import ./configuration { Config }
 import ./main
-import ./scenes { finished_runs, sign_up, small_config, start_sweep, submit }
+import ./scenes { finished_runs, run_sweep, sign_up, small_config, start_sweep, submit }
+import ./slow_server { slice_time }
 
 with scenarios
 
@@ -59,8 +64,8 @@ test "a designer who leaves in the middle of a sweep leaves nothing behind" {
   })
 }
 
-// Simulating takes no time in a scene, so a slow disk stands in for it. test/run.stet times the
-// real thing.
+// Simulating takes no time in a scene, so a slow disk stands in for it here, and `slow_server`
+// below. test/run.stet times the real thing.
 test "a colleague's single run doesn't wait behind large sweeps" {
   scenarios.run(main.main, () => {
     (ann, bo) = (sign_up("ann"), sign_up("bo"))
@@ -80,5 +85,81 @@ test "a designer's own single run doesn't wait for their large sweep to end" {
     (large, single) = (start_sweep(ann, 500), start_sweep(ann, 1))
     expect becomes_true(2s, () => finished_runs(ann, single) == 1)
     expect finished_runs(ann, large) < 100
+  })
+}
+
+// These take hours on the slow server.
+fn start_long_runs(designer: TestClient, runs: Int) -> Text {
+  submit(designer, List.filled(runs, Config { ..small_config(1), frames: 1_000_000 })).text_at("id")
+}
+
+// The 512 runs that may be in progress are eight each for 64 designers, and Bo is one of them.
+test "a single run takes turns with each colleague, and not with each of their runs" {
+  colleagues = each(1, 2, 8, 63)
+  scenarios.run(slow_server.main, () => {
+    for number in 0..colleagues {
+      colleague = sign_up("colleague{number}")
+      for _ in 0..10 { _ = start_long_runs(colleague, 1) }
+    }
+
+    bo = sign_up("bo")
+    frames = 20
+    single = submit(bo, [Config { ..small_config(1), frames }]).text_at("id")
+
+    // Before each slice of his own, he may wait for a worker, and for one slice of each
+    // colleague's.
+    wait(slice_time * frames * (2 + colleagues.ceil_div(cores.count())))
+    expect finished_runs(bo, single) == 1
+  })
+}
+
+test "a designer's ninth run waits, until deleting a sweep stops one of the eight" {
+  scenarios.run(slow_server.main, () => {
+    ann = sign_up("ann")
+    _ = start_long_runs(ann, 7)
+    _ = run_sweep(ann, [small_config(1)])
+
+    (eighth, ninth) = (start_long_runs(ann, 1), start_sweep(ann, 1))
+    wait(10s)
+    expect finished_runs(ann, ninth) == 0
+    expect ann.delete("/sweeps/{eighth}").status() == 204
+    expect becomes_true(10s, () => finished_runs(ann, ninth) == 1)
+  })
+}
+
+test "a run that's stopped halfway saves nothing, and later comes to its usual counts" {
+  how = each("kill", "power loss", "shutdown")
+  scenarios.run(slow_server.main, () => {
+    ann = sign_up("ann")
+    config = Config {
+      ..small_config(42),
+      nodes: 10,
+      slots_per_frame: 16,
+      backoff_max: 15,
+      frames: 1000,
+    }
+
+    id = submit(ann, [config]).text_at("id")
+    wait(1s)
+    match how {
+      "kill" => kill()
+      "power loss" => power_loss()
+      else => _ = send_sigterm()
+    }
+
+    start([])
+    expect ann.get("/runs").json_at("runs.0.idle") == "null"
+    expect becomes_true(1m, () => finished_runs(ann, id) == 1)
+    expect ann.get("/runs").contains(`"successes":5604,"collisions":2013,"idle":8383`)
+  })
+}
+
+test "a run may take longer than the minute that a job usually gets" {
+  scenarios.run(slow_server.main, () => {
+    ann = sign_up("ann")
+    id = submit(ann, [Config { ..small_config(1), frames: 7000 }]).text_at("id")
+    wait(1m)
+    expect finished_runs(ann, id) == 0
+    expect becomes_true(1m, () => finished_runs(ann, id) == 1)
   })
 }

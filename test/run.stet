@@ -82,14 +82,18 @@ fn main() {
   if ann.results(interrupted).lines().size != 10_001 { panic("the CSV file lacks rows") }
   if ann.results(interrupted) != bo.results(undisturbed) { panic("the counts differ") }
 
-  // Ann fills every worker with the longest runs. Bo's run ends before any of hers does.
-  endless = ann.submit(List.filled_by(1000, seed => config(1_000_000_000, seed)))
+  // Ann and two others fill every worker with the longest runs. Bo's run ends before any of theirs.
+  busy = [copy ann, sign_up(api, "cy"), sign_up(api, "di")]
+  longest = List.filled_by(1000, seed => config(1_000_000_000, seed))
+  endless = busy.map(designer => designer.submit(longest))
   _ = tasks.sleep(500ms)
   bo.await_sweep(bo.submit([config(2_000_000, 1)]), 10s)
-  if ann.sweep(endless).finished > 0 { panic("Bo waited for one of Ann's runs") }
+  for at, designer in busy {
+    if designer.sweep(endless[at]).finished > 0 { panic("Bo waited for a colleague's run") }
+  }
 
-  // Deleting her sweep stops its runs, which would otherwise hold up her next one.
-  _ = ann.call("DELETE", "/sweeps/{endless}")
+  // Deleting a sweep stops its runs, which would otherwise hold up Ann's next one.
+  for at, designer in busy { _ = designer.call("DELETE", "/sweeps/{endless[at]}") }
   ann.await_sweep(ann.submit([config(100, 1)]), 10s)
 
   // On Windows, :term is a kill.

@@ -1,0 +1,16 @@
+// The real server, except that a slice is one frame and takes time. So runs compete for workers.
+import tasks
+import ./main as real
+import ./simulation { Simulation }
+
+pub const slice_time = 10ms
+
+// A scene only restarts a server afresh if its function has this name.
+pub fn main() { real.serve(slow_slice) }
+
+fn slow_slice(progress: Simulation) -> Simulation {
+  _ = tasks.sleep(slice_time)
+  var next = copy progress
+  next.advance(1)
+  next
+}
