@@ -5,7 +5,7 @@ pub data Counts { successes: Size = 0, collisions: Size = 0, idle: Size = 0 }
 
 pub fn Counts.total(self) -> Int { @successes + @collisions + @idle }
 
-spec fn senders_in(slot: Int, waits: [Int]) -> Int { waits.count(wait => wait == slot) }
+pub spec fn senders_in(slot: Int, waits: [Int]) -> Int { waits.count(wait => wait == slot) }
 
 // Counts a frame's slots. `waits` has, for each node, how many slots after the frame's start it
 // sends. A wait that's longer than the frame sends nothing in it.

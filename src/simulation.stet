@@ -2,9 +2,12 @@
 //
 // Saved results have to stay repeatable, so don't change the order of the draws: in each frame, the
 // nodes that have no beacon waiting draw one backoff each, from the first node to the last.
+part proofs/simulation
+
 import random
 import ./channel { Counts }
 import ./configuration { Config }
+import ./timeline { Beacon, are_counts_after, beacons_of }
 
 // What one frame passes on to the next. `waits` has, for each node, how many slots after the next
 // frame's start it sends. That's negative if it has no beacon waiting.
@@ -22,12 +25,17 @@ pub type Simulation {
   // No node is ever left waiting for longer than the window allows.
   claim every wait in @network.waits { -@config.slots_per_frame <= wait <= @config.backoff_max }
 
-  // Where it stopped along the way makes no difference.
-  claim @network == replay(@config, @frames_done)
+  // Its counts are those of the timeline's slots so far, wherever it stopped along the way.
+  claim are_counts_after(@config, @frames_done, @network.counts)
 
-spec fn replay(config: Config, frames: Int) -> Network {
-  if frames <= 0 { at_start(config) } else { after_frame(config, replay(config, frames - 1)) }
-}
+  // Its generator and its waits are where the timeline has them.
+  claim follows(
+    @config,
+    beacons_of(@config, @frames_done),
+    @frames_done,
+    @network.rng,
+    @network.waits,
+  )
 
 pub proof fn same_config_gives_same_counts(a: Simulation, b: Simulation) {
   require a.config == b.config, a.is_finished(), b.is_finished()
@@ -42,7 +50,11 @@ pub fn Simulation.new(config: Config) -> Simulation uses nothing {
 
 pub fn Simulation.is_finished(self) -> Bool { @frames_done == @config.frames }
 
-pub fn Simulation.counts(self) -> Counts { @network.counts }
+pub fn Simulation.counts(self) -> Counts {
+  claim are_counts_after(@config, @frames_done, result)
+
+  @network.counts
+}
 
 // Simulates this many more frames, or as many as are left.
 pub fn Simulation.advance(edit self, frames: Size) uses nothing {
@@ -50,7 +62,7 @@ pub fn Simulation.advance(edit self, frames: Size) uses nothing {
   claim @frames_done == min(old @frames_done + frames, @config.frames)
 
   for _ in 0..min(frames, @config.frames - @frames_done) {
-    @network = after_frame(@config, @network)
+    @network = after_frame(@config, proof_only(@frames_done), @network)
     @frames_done += 1
   }
 }
@@ -59,20 +71,41 @@ fn at_start(config: Config) -> Network {
   Network { rng: random.new(config.seed), waits: List.filled(config.nodes, -1), counts: Counts {} }
 }
 
-fn after_frame(config: Config, take network: Network) -> Network {
-  slots = config.slots_per_frame
-  draw_backoffs(config, edit network.rng, edit network.waits)
-  frame = channel.count_frame(slots, network.waits)
-  for edit wait in network.waits { wait -= slots }
+fn after_frame(config: Config, frame: ProofOnly<Size>, take network: Network) -> Network {
+  proved require are_counts_after(config, frame, network.counts)
+  proved require follows(config, beacons_of(config, frame), frame, network.rng, network.waits)
+  claim are_counts_after(config, frame + 1, result.counts)
+  claim follows(config, beacons_of(config, frame + 1), frame + 1, result.rng, result.waits)
+  claim result.counts.total() == network.counts.total() + config.slots_per_frame
+  claim if every wait in network.waits { wait <= config.backoff_max } {
+    every wait in result.waits { -config.slots_per_frame <= wait <= config.backoff_max }
+  }
 
-  network.counts.successes += frame.successes
-  network.counts.collisions += frame.collisions
-  network.counts.idle += frame.idle
+  slots = config.slots_per_frame
+  draw_backoffs(config, frame, edit network.rng, edit network.waits)
+  counted = channel.count_frame(slots, network.waits)
+  proof counts_of_one_more_frame(config, frame, network.rng, network.waits)
+  spec drawn = network.waits
+  for edit wait in network.waits { wait -= slots }
+  proof follows_into_next_frame(
+    config,
+    beacons_of(config, frame + 1),
+    frame,
+    network.rng,
+    drawn,
+    network.waits,
+  )
+
+  network.counts.successes += counted.successes
+  network.counts.collisions += counted.collisions
+  network.counts.idle += counted.idle
   network
 }
 
 // Gives a backoff to each node that has no beacon waiting.
-fn draw_backoffs(config: Config, edit rng: random.Rng, edit waits: [Int]) {
+fn draw_backoffs(config: Config, frame: ProofOnly<Size>, edit rng: random.Rng, edit waits: [Int]) {
+  proved require follows(config, beacons_of(config, frame), frame, rng, waits)
+  claim follows(config, beacons_of(config, frame + 1), frame, rng, waits)
   claim every node in 0..waits.size {
     if (old waits)[node] < 0 {
       config.backoff_min <= waits[node] <= config.backoff_max
@@ -83,7 +116,12 @@ fn draw_backoffs(config: Config, edit rng: random.Rng, edit waits: [Int]) {
 
   // `below` promises the same numbers in later releases of the library, and `between` doesn't.
   choices = config.backoff_max - config.backoff_min + 1
-  for edit wait in waits {
+  spec earlier = beacons_of(config, frame)
+  for node, edit wait in waits {
+    invariant follows(config, timeline.with_draws(config, earlier, frame, node), frame, rng, waits)
+    invariant every later in node..waits.size { waits[later] == (old waits)[later] }
+
+    prove (wait >= 0) == timeline.is_waiting(config, earlier, node, frame)
     if wait < 0 { wait = config.backoff_min + rng.below(choices) }
   }
 }

@@ -72,7 +72,7 @@ test "a backoff that's longer than the frame carries on into the next" {
 
 test "every backoff in the window is drawn, including both ends" {
   var rng = random.new(1), waits = List.filled(200, -1)
-  draw_backoffs(config_of(200, 10, (3, 6), 1), edit rng, edit waits)
+  draw_backoffs(config_of(200, 10, (3, 6), 1), proof_only(0), edit rng, edit waits)
   expect Set.of(waits) == Set.of([3, 4, 5, 6])
 }
 
