@@ -33,3 +33,8 @@ pub fn Viewer.open<T: Copy>(self, stored: Private<T>) -> T {
 
   stored.read(@reader) else panic("a row is kept under its owner's key")
 }
+
+// What a row holds. Only a claim can ask this.
+pub spec fn inside<T: Copy>(stored: Private<T>?) -> T? {
+  if stored is some(row) { row.read(private_rows.read_as(row.owner)) } else { none }
+}

@@ -11,8 +11,7 @@ import tasks
 import server/http
 import server/jobs { Queue }
 import server/work_queue
-import ./channel { Counts }
-import ./simulation { Simulation }
+import ./simulation { Outcome, Simulation }
 import ./state { database }
 import ./sweeps { RunJob, RunJobs }
 
@@ -47,9 +46,9 @@ pub fn run_in_background(
       database,
       :exact,
       job => simulate_run(job.value),
-      (state, tx, job, counts) => {
+      (state, tx, job, outcome) => {
         tx.act_for(operator, job.designer)
-        if counts is some(found) { sweeps.record(edit state, edit tx, job, found) }
+        if outcome is some(found) { sweeps.record(edit state, edit tx, job, found) }
       },
       job_options,
     )
@@ -57,7 +56,7 @@ pub fn run_in_background(
 }
 
 // Returns none if the run's sweep is deleted first.
-fn simulate_run(job: RunJob) -> Counts? {
+fn simulate_run(job: RunJob) -> Outcome? {
   runtime.set_tenant(tenant_number(job.designer))
   var progress = Simulation(job.config)
   while not progress.is_finished() {
@@ -65,7 +64,7 @@ fn simulate_run(job: RunJob) -> Counts? {
     progress = work_queue.call(Slices, progress)
   }
 
-  progress.counts()
+  progress.outcome()
 }
 
 // The work queue tells designers apart by a number, which mustn't be 0.

@@ -37,6 +37,11 @@ pub type Simulation {
     @network.waits,
   )
 
+// What a finished simulation came to. No other module can make one.
+pub type Outcome { pub readonly config: Config, pub readonly counts: Counts }
+  claim timeline.are_counts_of(@config, @counts)
+  claim @counts.total() == @config.frames * @config.slots_per_frame
+
 pub proof fn same_config_gives_same_counts(a: Simulation, b: Simulation) {
   require a.config == b.config, a.is_finished(), b.is_finished()
   claim a.counts() == b.counts()
@@ -54,6 +59,13 @@ pub fn Simulation.counts(self) -> Counts {
   claim are_counts_after(@config, @frames_done, result)
 
   @network.counts
+}
+
+pub fn Simulation.outcome(self) -> Outcome {
+  proved require @is_finished()
+  claim result.config == @config
+
+  Outcome { config: @config, counts: @network.counts }
 }
 
 // Simulates this many more frames, or as many as are left.

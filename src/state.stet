@@ -5,6 +5,7 @@ import server/store
 import ./access
 import ./channel { Counts }
 import ./configuration { Config }
+import ./timeline
 
 // Its runs are handed to the job queue in order, and `queued` says how many have been.
 pub data Sweep { submitted_at: Moment, runs: Size, queued: Size, finished: Size = 0 }
@@ -81,11 +82,25 @@ pub State is saved_state.Stored {
       tx.guard_rule("a run's configuration and counts never change", results_are_final)
     }
 
+    // Testing this would mean simulating each run again, so it's only proved.
+    proved require tx.skips_proof or new_counts_are_true(before, after)
+
     run_count = runs.count_under(tx.user_id)
     tx.guard_rule(
       "a designer keeps at most 100,000 runs",
       run_count <= max_runs_per_designer or run_count <= before.runs.count_under(tx.user_id),
       message: "You can keep at most 100,000 runs. Delete a sweep to make room.",
     )
+  }
+}
+
+pub spec fn State.run_at(self, key: RunKey) -> Run? { access.inside(@runs.row(key)) }
+
+// Whether each run that has changed has no counts, or those of its own configuration's timeline.
+pub spec fn new_counts_are_true(before: State, after: State) -> Bool {
+  every key: RunKey {
+    if after.run_at(key) is some(run) and run.counts is some(counts) {
+      before.runs.row(key) == after.runs.row(key) or timeline.are_counts_of(run.config, counts)
+    }
   }
 }

@@ -6,9 +6,10 @@ import server/jobs
 import server/private_rows { Private }
 import server/saved_state { Tx }
 import ./access { Viewer }
-import ./channel { Counts }
 import ./configuration { Config }
-import ./state { Run, State, Sweep }
+import ./simulation { Outcome }
+import ./state { Run, RunKey, State, Sweep, new_counts_are_true }
+import ./timeline
 
 pub const max_runs_per_sweep = 10_000
 
@@ -39,6 +40,8 @@ pub fn find(state: State, viewer: Viewer, id: Str) -> Sweep {
 
 // Saves a sweep for the designer that the change is for, starts it, and returns its id.
 pub fn submit(edit state: State, edit tx: Tx, configs: Configs) -> Text {
+  claim new_counts_are_true(old state, state)
+
   max_steps = settings.Given<RunLimit>.get().max_steps
   if configs.any(config => config.steps() > max_steps) {
     fail error.bad_request("frames times (nodes + slots_per_frame) can't be above {max_steps}")
@@ -46,6 +49,8 @@ pub fn submit(edit state: State, edit tx: Tx, configs: Configs) -> Text {
 
   id = tx.new_id()
   for position, config in configs {
+    invariant new_counts_are_true(old state, state)
+
     state.runs.insert((tx.user_id, id, position), Private(tx.user_id, Run { config }))
   }
 
@@ -56,14 +61,17 @@ pub fn submit(edit state: State, edit tx: Tx, configs: Configs) -> Text {
 }
 
 // Saves a run's counts, unless its sweep has been deleted. The change has to be for its designer.
-pub fn record(edit state: State, edit tx: Tx, job: RunJob, counts: Counts) {
+pub fn record(edit state: State, edit tx: Tx, job: RunJob, outcome: Outcome) {
+  claim new_counts_are_true(old state, state)
+
   stored = state.sweeps.get((tx.user_id, job.sweep)) else return
   var sweep = access.writer_for(tx).open(stored)
   sweep.finished += 1
   queue_more(state, edit tx, job.sweep, edit sweep)
   state.sweeps.put((tx.user_id, job.sweep), Private(tx.user_id, sweep))
 
-  run = Run { config: job.config, counts }
+  prove timeline.are_counts_of(outcome.config, outcome.counts)
+  run = Run { config: outcome.config, counts: outcome.counts }
   state.runs.put((tx.user_id, job.sweep, job.position), Private(tx.user_id, run))
 }
 

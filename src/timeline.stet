@@ -32,6 +32,13 @@ pub spec fn senders(config: Config, beacons: [Beacon], slot: Int) -> Int {
   range_list(0, config.nodes).count(node => sends_in(config, beacons, node, slot))
 }
 
+// Whether these are the counts of a whole run.
+pub spec fn are_counts_of(config: Config, counts: Counts) -> Bool {
+  opaque
+
+  are_counts_after(config, config.frames, counts)
+}
+
 // Whether these are the counts of all the slots in a run's first frames.
 pub spec fn are_counts_after(config: Config, frames: Int, counts: Counts) -> Bool {
   beacons = beacons_of(config, frames)
