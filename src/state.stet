@@ -70,7 +70,17 @@ pub State is saved_state.Stored {
       and runs.all_new_values(before.runs, row => row.owner, id => id == tx.user_id)
     tx.guard_rule("a row belongs to the designer it was saved for", true_owner)
 
-    // This opens the rows, so it relies on the two rules above.
+    runs_stay_with_sweep = runs.all_changes(before.runs, ((owner, id, _), old_row, new_row) => {
+      match (old_row, new_row) {
+        (none, _) => sweeps.has((owner, id)) and not before.sweeps.has((owner, id))
+        (_, none) => not sweeps.has((owner, id))
+        else => true
+      }
+    })
+
+    tx.guard_rule("a run is added and removed only with its sweep", runs_stay_with_sweep)
+
+    // These open the rows, so they rely on the first two rules.
     if only_own_rows and true_owner {
       viewer = access.writer_for(tx)
       results_are_final = runs.all_changes(before.runs, (_, old_row, new_row) => {
@@ -80,6 +90,13 @@ pub State is saved_state.Stored {
       })
 
       tx.guard_rule("a run's configuration and counts never change", results_are_final)
+
+      size_is_true = sweeps.all_changes(before.sweeps, (key, _, new_row) => {
+        stored = new_row else return true
+        viewer.open(stored).runs == runs.count_under(key)
+      })
+
+      tx.guard_rule("a sweep has as many runs as it says", size_is_true)
     }
 
     // Testing this would mean simulating each run again, so it's only proved.

@@ -11,69 +11,129 @@ const config = Config {
 }
 
 const counts = Counts { successes: 2, idle: 2 }
-const sweep = Sweep { submitted_at: Moment.epoch(), runs: 2, queued: 2, finished: 1 }
 
-// Returns whether the rules let `user_id` make this edit, starting from a State in which Ann has
+// Returns the first rule that `user_id` breaks by this edit, starting from a State in which Ann has
 // a sweep whose first run is waiting and whose second has finished.
-fn is_allowed(user_id: Str, make_edit: fn(edit State)) -> Bool {
+fn broken_by(user_id: Str, make_edit: fn(edit State)) -> Text? {
   var before = State {}
-  add_sweep(edit before, "ann")
-  add_run(edit before, "ann", 0)
-  before.runs.put(("ann", "s", 1), Private("ann", Run { config, counts }))
+  add_sweep(edit before, "ann", "s", 2)
+  finish_run(edit before, 1)
   var after = copy before, tx = saved_state.fake_tx(user_id, Moment.epoch())
   make_edit(edit after)
   saved_state.run_rules(before, after, edit tx)
-  tx.broken_rule is none
+  tx.broken_rule.map(rule => "{rule.text()}")
 }
 
-fn add_sweep(edit state: State, owner: Str) {
-  state.sweeps.put((owner, "s"), Private(owner, sweep))
+fn put_sweep(edit state: State, owner: Str, id: Str, runs: Size, finished: Size = 0) {
+  sweep = Sweep { submitted_at: Moment.epoch(), runs, queued: runs, finished }
+  state.sweeps.put((owner, id), Private(owner, sweep))
 }
 
-fn add_run(edit state: State, owner: Str, position: Int) {
-  state.runs.put((owner, "s", position), Private(owner, Run { config }))
+fn add_sweep(edit state: State, owner: Str, id: Str, runs: Size) {
+  put_sweep(edit state, owner, id, runs)
+  for position in 0..runs {
+    state.runs.put((owner, id, position), Private(owner, Run { config }))
+  }
+}
+
+fn put_run(edit state: State, position: Int, run: Run) {
+  state.runs.put(("ann", "s", position), Private("ann", run))
+}
+
+// Ann's runs finish from last to first.
+fn finish_run(edit state: State, position: Int) {
+  put_run(edit state, position, Run { config, counts })
+  put_sweep(edit state, "ann", "s", 2, finished: 2 - position)
+}
+
+fn delete_sweep(edit state: State) {
+  state.sweeps.remove(("ann", "s"))
+  _ = state.runs.remove_range(:under(("ann", "s")))
+}
+
+test "a designer can add a sweep, finish a run and delete a sweep" {
+  expect broken_by("ann", state => add_sweep(edit state, "ann", "t", 3)) is none
+  expect broken_by("ann", state => finish_run(edit state, 0)) is none
+  expect broken_by("ann", delete_sweep) is none
+
+  // This is how a removed member's rows begin to go.
+  expect broken_by("ann", state => state.sweeps.remove(("ann", "s"))) is none
 }
 
 test "a designer can change only their own rows" {
-  expect is_allowed("ann", state => state.runs.remove(("ann", "s", 0)))
-  expect not is_allowed("bo", state => state.runs.remove(("ann", "s", 0)))
-  expect not is_allowed("bo", state => add_run(edit state, "ann", 2))
-  expect is_allowed("ann", state => state.sweeps.remove(("ann", "s")))
-  expect not is_allowed("bo", state => state.sweeps.remove(("ann", "s")))
-  expect not is_allowed("bo", state => state.revisions.put("ann", 9))
+  rule = "a designer can change only their own rows"
+  expect broken_by("bo", state => state.runs.remove(("ann", "s", 0))) == rule
+  expect broken_by("bo", state => put_run(edit state, 2, Run { config })) == rule
+  expect broken_by("bo", state => state.sweeps.remove(("ann", "s"))) == rule
+  expect broken_by("bo", state => state.revisions.put("ann", 9)) == rule
 }
 
 test "a row belongs to the designer it was saved for" {
+  rule = "a row belongs to the designer it was saved for"
+  (run, sweep) = (Run { config }, Sweep { submitted_at: Moment.epoch(), runs: 0, queued: 0 })
+  expect broken_by("bo", state => state.runs.put(("bo", "s", 0), Private("ann", run))) == rule
+  expect broken_by("bo", state => state.sweeps.put(("bo", "s"), Private("ann", sweep))) == rule
+}
+
+test "a run is added and removed only with its sweep" {
+  rule = "a run is added and removed only with its sweep"
+  position = each(0, 1)
+  expect broken_by("ann", state => state.runs.remove(("ann", "s", position))) == rule
+  expect broken_by("ann", state => put_run(edit state, 2, Run { config })) == rule
+
   run = Private("ann", Run { config })
-  expect not is_allowed("bo", state => state.runs.insert(("bo", "s", 0), run))
-  expect not is_allowed("bo", state => state.sweeps.insert(("bo", "s"), Private("ann", sweep)))
+  expect broken_by("ann", state => state.runs.put(("ann", "t", 0), run)) == rule
+
+  // Making the sweep's numbers agree doesn't help.
+  expect rule == broken_by("ann", state => {
+    state.runs.remove(("ann", "s", 1))
+    put_sweep(edit state, "ann", "s", 1)
+  })
 }
 
 test "a run's configuration and counts never change" {
-  expect may_save(0, Run { config, counts })
-  expect not may_save(0, Run { config: Config { ..config, seed: 2 } })
-  expect not may_save(1, Run { config })
-  expect not may_save(1, Run { config, counts: Counts { collisions: 1, idle: 3 } })
+  (position, run) = each(
+    (0, Run { config: Config { ..config, seed: 2 } }),
+    (0, Run { config: Config { ..config, seed: 2 }, counts }),
+    (1, Run { config }),
+    (1, Run { config, counts: Counts { collisions: 1, idle: 3 } }),
+  )
+
+  expect broken_by("ann", state => put_run(edit state, position, run))
+    == "a run's configuration and counts never change"
 }
 
-fn may_save(position: Int, run: Run) -> Bool {
-  is_allowed("ann", state => state.runs.put(("ann", "s", position), Private("ann", run)))
+test "a sweep has as many runs as it says" {
+  rule = "a sweep has as many runs as it says"
+  (id, runs) = each(("s", 1), ("s", 3), ("t", 1))
+  expect broken_by("ann", state => put_sweep(edit state, "ann", id, runs)) == rule
 }
 
 test "a designer keeps at most 100,000 runs" {
-  expect is_allowed("ann", state => for i in 2..100_000 { add_run(edit state, "ann", i) })
-  expect not is_allowed("ann", state => for i in 2..100_001 { add_run(edit state, "ann", i) })
+  expect broken_by("ann", state => add_sweep(edit state, "ann", "t", 99_998)) is none
+  expect broken_by("ann", state => add_sweep(edit state, "ann", "t", 99_999))
+    == "You can keep at most 100,000 runs. Delete a sweep to make room."
 }
 
 test "a removed member's rows are deleted, and nobody else's are" {
   var state = State {}, tx = saved_state.fake_tx("ann", Moment.epoch())
-  for owner in ["ann", "bo"] {
-    add_sweep(edit state, owner)
-    add_run(edit state, owner, 0)
-  }
-
-  for position in 1..2500 { add_run(edit state, "ann", position) }
+  add_sweep(edit state, "ann", "s", 2500)
+  add_sweep(edit state, "bo", "s", 1)
   while state.remove_member(edit tx, "ann") {}
   expect state.sweeps.size() == 1 and state.sweeps.has(("bo", "s"))
   expect state.runs.size() == 1 and state.runs.has(("bo", "s", 0))
+}
+
+test "each batch of a removed member's rows keeps the rules, however many sweeps they had" {
+  var state = State {}, tx = saved_state.fake_tx("ann", Moment.epoch())
+  for id in 0..1500 { add_sweep(edit state, "ann", "{id}", 1) }
+  loop {
+    before = copy state
+    has_more = state.remove_member(edit tx, "ann")
+    saved_state.run_rules(before, state, edit tx)
+    expect tx.broken_rule is none
+    if not has_more { break }
+  }
+
+  expect state.sweeps.size() == 0 and state.runs.size() == 0
 }
