@@ -1,4 +1,6 @@
 // The stored data, and the rules that it follows.
+part proofs/state
+
 import server/private_rows { Private }
 import server/saved_state { Tx }
 import server/store
@@ -38,10 +40,14 @@ const max_runs_per_designer = 100_000
 // Deletes a batch of a removed member's rows, and returns true if there may be more. The library
 // calls it as that member. The sweeps go first, since one that's still running needs its runs.
 pub fn State.remove_member(edit self, edit tx: Tx, _member_id: Str) -> Bool {
+  claim if (old self).is_consistent() { @is_consistent() }
+
   State { sweeps: _, runs: _, revisions: _ } = self  // A new table won't compile until it's listed.
   @revisions.remove(tx.user_id)
-  not @sweeps.remove_range(:under(tx.user_id), limit: 1000).is_empty()
+  has_more = not @sweeps.remove_range(:under(tx.user_id), limit: 1000).is_empty()
     or not @runs.remove_range(:under(tx.user_id), limit: 1000).is_empty()
+  proof removal_stays_consistent(old self, self)
+  has_more
 }
 
 pub fn State.revision(self, designer: Str) -> Int { @revisions.get(designer) else 0 }
@@ -99,8 +105,11 @@ pub State is saved_state.Stored {
       tx.guard_rule("a sweep has as many runs as it says", size_is_true)
     }
 
-    // Testing this would mean simulating each run again, so it's only proved.
-    proved require tx.skips_proof or new_counts_are_true(before, after)
+    // These would be too slow to test at each change, so they're only proved.
+    if not tx.skips_proof {
+      proved require new_counts_are_true(before, after)
+      proved require if before.is_consistent() { after.is_consistent() }
+    }
 
     run_count = runs.count_under(tx.user_id)
     tx.guard_rule(
@@ -112,6 +121,27 @@ pub State is saved_state.Stored {
 }
 
 pub spec fn State.run_at(self, key: RunKey) -> Run? { access.inside(@runs.row(key)) }
+
+pub spec fn State.sweep_at(self, key: SweepKey) -> Sweep? { access.inside(@sweeps.row(key)) }
+
+pub spec fn State.has_counts(self, designer: Text, id: Text, position: Int) -> Bool {
+  @run_at((designer, id, position)) is some(run) and run.counts is not none
+}
+
+// Whether each of a sweep's runs is there, and `finished` says how many of them have counts.
+pub spec fn State.describes_runs(self, designer: Text, id: Text, sweep: Sweep) -> Bool {
+  every position in 0..sweep.runs { @runs.row((designer, id, position)) is not none }
+    and sweep.finished
+      == range_list(0, sweep.runs).count(position => @has_counts(designer, id, position))
+}
+
+pub spec fn State.is_consistent(self) -> Bool {
+  every key: SweepKey {
+    if @sweep_at(key) is some(sweep) { @describes_runs(key.0, key.1, sweep) }
+  }
+}
+
+pub proof fn new_state_is_consistent() { claim State {}.is_consistent() }
 
 // Whether each run that has changed has no counts, or those of its own configuration's timeline.
 pub spec fn new_counts_are_true(before: State, after: State) -> Bool {

@@ -8,7 +8,10 @@ import server/saved_state { Tx }
 import ./access { Viewer }
 import ./configuration { Config }
 import ./simulation { Outcome }
-import ./state { Run, RunKey, State, Sweep, new_counts_are_true }
+import ./state {
+  Run, RunKey, State, Sweep, differs_only_in, new_counts_are_true, new_sweep_describes_runs,
+  one_more_has_counts, stays_consistent,
+}
 import ./timeline
 
 pub const max_runs_per_sweep = 10_000
@@ -41,6 +44,18 @@ pub fn find(state: State, viewer: Viewer, id: Str) -> Sweep {
 // Saves a sweep for the designer that the change is for, starts it, and returns its id.
 pub fn submit(edit state: State, edit tx: Tx, configs: Configs) -> Text {
   claim new_counts_are_true(old state, state)
+  claim if succeeds and (old state).is_consistent() { state.is_consistent() }
+
+  // The runs that are saved are those that were asked for, in order.
+  claim if succeeds {
+    state.sweep_at((tx.user_id, result)) is some(sweep) and sweep.runs == configs.size
+  }
+
+  claim if succeeds {
+    every position, config in configs {
+      state.run_at((tx.user_id, result, position)) is some(run) and run.config == config
+    }
+  }
 
   max_steps = settings.Given<RunLimit>.get().max_steps
   if configs.any(config => config.steps() > max_steps) {
@@ -50,6 +65,12 @@ pub fn submit(edit state: State, edit tx: Tx, configs: Configs) -> Text {
   id = tx.new_id()
   for position, config in configs {
     invariant new_counts_are_true(old state, state)
+    invariant differs_only_in(old state, state, tx.user_id, id)
+    invariant every done in 0..position {
+      state.run_at((tx.user_id, id, done)) is some(run)
+        and run.config == configs[done]
+        and run.counts is none
+    }
 
     state.runs.insert((tx.user_id, id, position), Private(tx.user_id, Run { config }))
   }
@@ -57,34 +78,51 @@ pub fn submit(edit state: State, edit tx: Tx, configs: Configs) -> Text {
   var sweep = Sweep { submitted_at: tx.now, runs: configs.size, queued: 0 }
   queue_more(state, edit tx, id, edit sweep)
   state.sweeps.insert((tx.user_id, id), Private(tx.user_id, sweep))
+  proof new_sweep_describes_runs(state, tx.user_id, id, sweep)
+  proof stays_consistent(old state, state, tx.user_id, id)
   id
 }
 
 // Saves a run's counts, unless its sweep has been deleted. The change has to be for its designer.
 pub fn record(edit state: State, edit tx: Tx, job: RunJob, outcome: Outcome) {
   claim new_counts_are_true(old state, state)
+  claim if succeeds and (old state).is_consistent() { state.is_consistent() }
 
   stored = state.sweeps.get((tx.user_id, job.sweep)) else return
   var sweep = access.writer_for(tx).open(stored)
+  key = (copy tx.user_id, copy job.sweep, job.position)
+  waiting = state.runs.get(key) else panic("a sweep has all of its runs")
+  if not (0 <= job.position < sweep.queued)
+      or access.writer_for(tx).open(waiting).counts is not none {
+    panic("a job is saved once, for a run that was queued")
+  }
+
   sweep.finished += 1
   queue_more(state, edit tx, job.sweep, edit sweep)
   state.sweeps.put((tx.user_id, job.sweep), Private(tx.user_id, sweep))
 
   prove timeline.are_counts_of(outcome.config, outcome.counts)
   run = Run { config: outcome.config, counts: outcome.counts }
-  state.runs.put((tx.user_id, job.sweep, job.position), Private(tx.user_id, run))
+  state.runs.put(key, Private(tx.user_id, run))
+  proof one_more_has_counts(old state, state, tx.user_id, job.sweep, sweep.runs, job.position)
+  proof stays_consistent(old state, state, tx.user_id, job.sweep)
 }
 
 // Deletes a sweep and its results. Any of its runs that are in progress stop at their next slice.
 pub fn delete(edit state: State, edit tx: Tx, id: Str) {
+  claim if (old state).is_consistent() { state.is_consistent() }
+
   _ = find(state, access.writer_for(tx), id)
   state.sweeps.remove((tx.user_id, id))
   _ = state.runs.remove_range(:under((tx.user_id, id)))
+  proof stays_consistent(old state, state, tx.user_id, id)
 }
 
 fn queue_more(state: State, edit tx: Tx, id: Str, edit sweep: Sweep) {
   // A sweep never stalls: until it has finished, one of its runs is in the queue.
   claim sweep.finished == sweep.runs or sweep.finished < sweep.queued
+  claim sweep.runs == old sweep.runs and sweep.finished == old sweep.finished
+  claim tx.user_id == old tx.user_id
 
   designer = copy tx.user_id
   while sweep.queued < min(sweep.finished + jobs_per_sweep, sweep.runs) {
