@@ -28,6 +28,8 @@ claim never uses private_rows.read_as except [
   access.writer_for,
 ]
 
+claim never uses private_rows.Private.read_for_index
+
 fn add_routes(edit router: http.Router<Text>) {
   accounts.add_routes(edit router)
   api.add_routes(edit router)

@@ -70,11 +70,13 @@ pub State is saved_state.Stored {
     only_own_rows = sweeps.all_changes(before.sweeps, ((owner, _), _, _) => owner == tx.user_id)
       and runs.all_changes(before.runs, ((owner, _, _), _, _) => owner == tx.user_id)
       and revisions.all_changes(before.revisions, (owner, _, _) => owner == tx.user_id)
-    tx.guard_rule("a designer can change only their own rows", only_own_rows)
+    kept_only_own_rows = tx.keeps_rule("a designer can change only their own rows", only_own_rows)
+    proved require kept_only_own_rows
 
     true_owner = sweeps.all_new_values(before.sweeps, row => row.owner, id => id == tx.user_id)
       and runs.all_new_values(before.runs, row => row.owner, id => id == tx.user_id)
-    tx.guard_rule("a row belongs to the designer it was saved for", true_owner)
+    kept_true_owner = tx.keeps_rule("a row belongs to the designer it was saved for", true_owner)
+    proved require kept_true_owner
 
     runs_stay_with_sweep = runs.all_changes(before.runs, ((owner, id, _), old_row, new_row) => {
       match (old_row, new_row) {
@@ -84,7 +86,9 @@ pub State is saved_state.Stored {
       }
     })
 
-    tx.guard_rule("a run is added and removed only with its sweep", runs_stay_with_sweep)
+    kept_runs_stay_with_sweep =
+      tx.keeps_rule("a run is added and removed only with its sweep", runs_stay_with_sweep)
+    proved require kept_runs_stay_with_sweep
 
     // These open the rows, so they rely on the first two rules.
     if only_own_rows and true_owner {

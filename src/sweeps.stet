@@ -46,6 +46,13 @@ pub fn submit(edit state: State, edit tx: Tx, configs: Configs) -> Text {
   claim new_counts_are_true(old state, state)
   claim if succeeds and (old state).is_consistent() { state.is_consistent() }
 
+  // It only adds a new sweep's rows.
+  claim if succeeds { differs_only_in(old state, state, tx.user_id, result) }
+  claim if succeeds { (old state).sweeps.row((tx.user_id, result)) is none }
+  claim every key: RunKey {
+    (old state).runs.row(key) is none or state.runs.row(key) == (old state).runs.row(key)
+  }
+
   // The runs that are saved are those that were asked for, in order.
   claim if succeeds {
     state.sweep_at((tx.user_id, result)) is some(sweep) and sweep.runs == configs.size
