@@ -94,6 +94,9 @@ pub fn submit(edit state: State, edit tx: Tx, configs: Configs) -> Text {
 pub fn record(edit state: State, edit tx: Tx, job: RunJob, outcome: Outcome) {
   claim new_counts_are_true(old state, state)
   claim if succeeds and (old state).is_consistent() { state.is_consistent() }
+  claim if succeeds and (old state).sweeps.row((tx.user_id, job.sweep)) is not none {
+    state.run_at((tx.user_id, job.sweep, job.position))?.counts == some(outcome.counts)
+  }
 
   stored = state.sweeps.get((tx.user_id, job.sweep)) else return
   var sweep = access.writer_for(tx).open(stored)
