@@ -97,16 +97,7 @@ fn after_frame(config: Config, frame: ProofOnly<Size>, take network: Network) ->
   draw_backoffs(config, frame, edit network.rng, edit network.waits)
   counted = channel.count_frame(slots, network.waits)
   proof counts_of_one_more_frame(config, frame, network.rng, network.waits)
-  spec drawn = network.waits
   for edit wait in network.waits { wait -= slots }
-  proof follows_into_next_frame(
-    config,
-    beacons_of(config, frame + 1),
-    frame,
-    network.rng,
-    drawn,
-    network.waits,
-  )
 
   network.counts.successes += counted.successes
   network.counts.collisions += counted.collisions
@@ -131,7 +122,6 @@ fn draw_backoffs(config: Config, frame: ProofOnly<Size>, edit rng: random.Rng, e
   spec earlier = beacons_of(config, frame)
   for node, edit wait in waits {
     invariant follows(config, timeline.with_draws(config, earlier, frame, node), frame, rng, waits)
-    invariant every later in node..waits.size { waits[later] == (old waits)[later] }
 
     prove (wait >= 0) == timeline.is_waiting(config, earlier, node, frame)
     if wait < 0 { wait = config.backoff_min + rng.below(choices) }

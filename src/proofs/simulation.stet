@@ -22,19 +22,6 @@ spec fn follows(
     }
 }
 
-proof fn follows_into_next_frame(
-  config: Config,
-  beacons: [Beacon],
-  frame: Int,
-  rng: random.Rng,
-  waits: [Int],
-  next: [Int],
-) {
-  require follows(config, beacons, frame, rng, waits), next.size == waits.size
-  require every node in 0..waits.size { next[node] == waits[node] - config.slots_per_frame }
-  claim follows(config, beacons, frame + 1, rng, next)
-}
-
 // A frame's draws can't change who sent in an earlier slot.
 proof fn draws_leave_the_past(
   config: Config,
@@ -78,11 +65,6 @@ proof fn waits_give_senders(
   require follows(config, beacons, frame, rng, waits), offset >= 0
   claim timeline.senders(config, beacons, timeline.start_of(config, frame) + offset)
     == channel.senders_in(offset, waits)
-
-  slot = timeline.start_of(config, frame) + offset
-  prove every node in 0..waits.size {
-    timeline.sends_in(config, beacons, node, slot) == (waits[node] == offset)
-  }
 }
 
 // Each count grows by that of the new frame's slots.

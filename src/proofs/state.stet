@@ -78,8 +78,6 @@ pub proof fn new_sweep_describes_runs(state: State, designer: Text, id: Text, sw
   }
 
   claim state.describes_runs(designer, id, sweep)
-
-  count_range(range_list(0, sweep.runs), position => state.has_counts(designer, id, position))
 }
 
 // Removing sweeps, and runs whose sweeps have gone, leaves the rest as they were.

@@ -14,11 +14,6 @@ proof fn draws_leave_none_out(
   if nodes <= 0 { return }
   if is_waiting(config, earlier, node, frame) or node < nodes - 1 {
     draws_leave_none_out(config, earlier, frame, nodes - 1, node)
-  } else {
-    drawn = with_draws(config, earlier, frame, nodes)
-    prove drawn.last() is some(last)
-      and last.node == node
-      and slot_of(config, last) >= start_of(config, frame)
   }
 }
 
