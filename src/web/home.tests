@@ -117,6 +117,21 @@ test "a sweep's row says how many of its runs have finished" {
   })
 }
 
+test "the page lists the ten newest sweeps, and any others that are being compared" {
+  scenarios.run(main.main, () => {
+    ann = sign_up("ann")
+    ids = List.filled_by(12, _ => start_sweep(ann, 1))
+    newest = ids[2..].reversed()
+    for (query, expected) in [
+      ("", copy newest),
+      ("sweep={ids[0]}&sweep={ids[5]}", newest + [ids[0]]),
+    ] {
+      rows = table_in(ann.get("/?{query}").body, "Recent sweeps")
+      expect rows.map(row => row["Sweep"]) == expected.map(id => copy id.last_bytes(6))
+    }
+  })
+}
+
 test "each link that orders the runs does what its label says" {
   scenarios.run(main.main, () => {
     ann = sign_up("ann")
