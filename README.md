@@ -34,19 +34,30 @@ A configuration may have 1 to 65,535 nodes and slots per frame, up to a billion 
 
 ## What's proved, and what isn't
 
-Proved, for every configuration:
-- Two finished simulations of the same configuration and seed have the same counts, wherever each was paused.
-- Within a frame, a slot is counted as a collision exactly when two or more nodes send in it, as a success when exactly one does, and as idle otherwise.
-- A simulation's three counts add up to its frames times its slots per frame.
-- Every backoff that's drawn is inside the window.
+**Proved of the simulation,** for every configuration. src/timeline.stet says what a run means, and shares no code with the simulation but the library's random generator.
+- Over a whole run, a slot is counted as a collision exactly when two or more nodes send in it, as a success when exactly one does, and as idle otherwise.
+- As a frame starts, each node with no beacon waiting takes the seed's next backoff, and sends exactly that many slots after the frame's start, even if that's in a later frame. No node falls silent, or has two beacons waiting.
+- Every backoff is inside the window. It's the low end plus a draw from as many numbers as the window has, counting both ends. That the generator gives each of those evenly is only tested.
+- The three counts add up to the frames times the slots per frame.
+- Two finished simulations of the same configuration and seed have the same counts, wherever each was paused. That a later release gives the same counts is only tested, against counts from a separate program.
 
-Checked at every read: a saved sweep or run is only opened for the designer who owns it. That trusts signing in, and doesn't cover ids or numbers of rows.
+**Proved of what's saved,** for every route and job. These proofs take the store's word for how its tables work, and stop at the rows, so they don't cover reading a request or writing a reply.
+- Any counts that are saved are those of a whole run of the configuration that's saved with them.
+- Each of a sweep's runs is there, and its `finished` is the number of them that have counts. That holds from an empty store onward, and rows that are already on disk aren't tested for it.
+- A run is added only with its sweep, and removed only when its sweep has gone.
+- A change touches only the rows of the designer that it's made for. That trusts signing in, and a job's record of whose it is.
+- An accepted sweep is saved with the configurations that were read, in order. When a run's outcome is recorded, its counts are saved, unless its sweep has gone.
 
-Checked at every save: a designer changes only their own rows, a run's counts add up, and its configuration and counts never change afterward.
+**Checked at every save:**
+- A run's configuration never changes, and nor do its counts once it has them. This is what ties an outcome to the run that asked for it, since no proof follows a job through the queues.
+- A job's run was queued, and hadn't finished yet. The proofs about a sweep's runs rely on this check.
+- A sweep has no more runs than it says, and a designer keeps at most 100,000.
 
-Only tested:
-- Carrying waits from frame to frame and totalling the frames, against a slot-by-slot model, counts from a separate program, and what probability predicts.
-- That both ends of a window are drawn.
-- That the counts are saved with the right run, and the rates, order, JSON, CSV and HTML that show them.
-- That an accepted sweep finishes despite crashes and disk faults, that a large sweep doesn't hold up a colleague's run, and that each change sends an event.
-- That the page refreshes. test/live.sh runs its script in Node.js, against the built server and a stand-in for a browser, so no test sees the page drawn. It's skipped unless `nodejs` is on the PATH, or `NODE` names the program.
+**Checked at every read:** a saved sweep or run is only opened for the designer who owns it. That trusts signing in, and doesn't cover ids or numbers of rows.
+
+**Only tested:**
+- That no reply, count or refusal tells one designer about another's sweeps.
+- That an accepted sweep finishes despite crashes and disk faults, and that deleting one stops its runs.
+- That designers take turns, so that a single run gets its share beside the long sweeps of up to 63 colleagues. That's in simulated time, and test/run.stet tries three colleagues on the built server.
+- Reading requests and the form, and the rates, order, JSON, CSV and HTML that show the counts, including which heading each number is under.
+- That each change sends an event, and that the page then refreshes. test/live.sh runs the page's script in Node.js, against the built server and a stand-in for a browser, so no test sees the page drawn. It's skipped unless `nodejs` is on the PATH, or `NODE` names the program.
