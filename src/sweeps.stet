@@ -122,6 +122,13 @@ pub fn record(edit state: State, edit tx: Tx, job: RunJob, outcome: Outcome) {
 pub fn delete(edit state: State, edit tx: Tx, id: Str) {
   claim if (old state).is_consistent() { state.is_consistent() }
 
+  // It's refused only if the designer has no such sweep, and otherwise leaves nothing of it.
+  claim succeeds == ((old state).sweeps.row((tx.user_id, id)) is not none)
+  claim state.sweeps.row((tx.user_id, id)) is none
+  claim if succeeds {
+    every position: Int { state.runs.row((tx.user_id, id, position)) is none }
+  }
+
   _ = find(state, access.writer_for(tx), id)
   state.sweeps.remove((tx.user_id, id))
   _ = state.runs.remove_range(:under((tx.user_id, id)))
