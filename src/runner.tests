@@ -6,7 +6,7 @@ import server/scenarios {
 import ./configuration { Config }
 import ./main
 import ./scenes { finished_runs, run_sweep, sign_up, small_config, start_sweep, submit }
-import ./slow_server { slice_time }
+import ./slow_server { max_jobs, slice_time }
 
 with scenarios
 
@@ -124,6 +124,21 @@ test "a designer's ninth run waits, until deleting a sweep stops one of the eigh
     expect finished_runs(ann, ninth) == 0
     expect ann.delete("/sweeps/{eighth}").status() == 204
     expect becomes_true(10s, () => finished_runs(ann, ninth) == 1)
+  })
+}
+
+fn saved_jobs() -> Int { stored_rows("kit_jobs").size }
+
+test "submitting and deleting sweeps can't fill the queue" {
+  scenarios.run(slow_server.main, () => {
+    ann = sign_up("ann")
+    _ = start_long_runs(ann, 8)
+    for _ in 0..20 {
+      reply = submit(ann, List.filled(8, small_config(1)))
+      if reply.status() == 202 { _ = ann.delete("/sweeps/{reply.text_at("id")}") }
+    }
+
+    expect 8 <= saved_jobs() <= max_jobs
   })
 }
 

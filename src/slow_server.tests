@@ -5,6 +5,9 @@ import ./simulation { Simulation }
 
 pub const slice_time = 10ms
 
+// How many jobs one designer may have, which is few enough for a test to reach.
+pub const max_jobs = 100
+
 // A scene only restarts a server afresh if its function has this name.
 pub fn main() { real.serve(slow_slice) }
 
