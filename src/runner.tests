@@ -142,6 +142,55 @@ test "submitting and deleting sweeps can't fill the queue" {
   })
 }
 
+type Few = Int where 1 <= it <= 12
+data Burst { sweeps: Few, runs: Few, is_by_form: Bool, is_deleted: Bool }
+type Bursts = List<Burst> where it.size <= 5
+
+// Submits a sweep of short runs, and returns its id, or none if there was no room.
+fn try_submit(designer: TestClient, runs: Int, is_by_form: Bool) -> Text? {
+  reply = if is_by_form {
+    designer.post("/forms/sweeps", "nodes=1&slots=1&windows=0&frames=1&seeds=1..{runs}", :form)
+  } else {
+    submit(designer, List.filled(runs, Config { ..small_config(1), frames: 1 }))
+  }
+
+  if reply.status() == 409 { return none }
+  expect reply.status() == if is_by_form { 303 } else { 202 }
+  designer.get("/sweeps?limit=1").text_at("sweeps.0.id")
+}
+
+test "a designer's jobs are limited, and a sweep is refused only while there's no room for it" (
+  bursts: Bursts,
+) {
+  set_time_limit(5m)
+  scenarios.run(slow_server.main, () => {
+    // Ann's long runs take all of her places, so her later jobs stay in the queue.
+    (ann, bo) = (sign_up("ann"), sign_up("bo"))
+    long = start_long_runs(ann, 8)
+    var jobs = 8, kept_runs = 0
+    for burst in bursts {
+      for _ in 0..burst.sweeps {
+        accepted = try_submit(ann, burst.runs, burst.is_by_form)
+        expect (accepted is none) == (jobs + min(burst.runs, 8) > max_jobs)
+        id = accepted else break
+        jobs += min(burst.runs, 8)
+        if burst.is_deleted { _ = ann.delete("/sweeps/{id}") } else { kept_runs += burst.runs }
+      }
+
+      expect saved_jobs() == jobs
+    }
+
+    _ = run_sweep(bo, List.filled(8, Config { ..small_config(1), frames: 1 }))
+
+    // Once the long runs stop, all that she kept finishes, and she has room again.
+    _ = ann.delete("/sweeps/{long}")
+    wait(10s)
+    runs = ann.get("/runs?limit=1000")
+    expect runs.int_at("total") == kept_runs and not runs.contains("null")
+    expect saved_jobs() == 0 and try_submit(ann, 8, false) is not none
+  })
+}
+
 test "a run that's stopped halfway saves nothing, and later comes to its usual counts" {
   how = each("kill", "power loss", "shutdown")
   scenarios.run(slow_server.main, () => {
