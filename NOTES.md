@@ -18,5 +18,6 @@
 - Runs that tie in a rate keep the order of `newest`, and runs with no rate come last.
 - A run that a restart cuts short begins again from its first frame.
 - Deleting a sweep stops its runs, and deleting an account deletes its sweeps.
+- A sweep has up to 8 of its runs in the queue at a time, and if it's deleted, those stay until their turn comes. A sweep that would give its designer more than 200,000 there is refused with 409.
 - Each designer has up to 8 runs in progress, and the server up to 512. Past that, a new run waits for one to end, so a designer's single run can wait for one of their own long ones.
 - The page lists the 10 newest sweeps and any others that are being compared, and 200 runs at a time. It refreshes at most once a second, and not while its tab is hidden.

@@ -41,11 +41,12 @@ fn sign_in(request: http.SignInRequest) -> auth.SignIn<Text> {
   members.identify_caller(request, database.members())
 }
 
-fn main() { serve(runner.run_slice) }
+fn main() { serve(runner.run_slice, sweeps.default_max_jobs) }
 
 // HOSTS lists the names that the server answers to, and DATA is the folder for its data.
 // `run_slice` is what a worker does, which a test replaces with one that takes simulated time.
-pub fn serve(run_slice: concurrent fn(Simulation) -> Simulation fails error.Error) {
+// `max_jobs` is how many jobs a designer may have, which a test lowers.
+pub fn serve(run_slice: concurrent fn(Simulation) -> Simulation fails error.Error, max_jobs: Int) {
   system.private_file_modes()  // so that this machine's other users can't read what it saves
   host = settings.host("HOST") else "127.0.0.1"
   port = settings.port("PORT") else 8080
@@ -62,7 +63,7 @@ pub fn serve(run_slice: concurrent fn(Simulation) -> Simulation fails error.Erro
   // A browser's links and event streams can't send a bearer token, so sessions use a cookie.
   store_options = saved_state.Options { members: members.Options { token_transport: :cookie } }
   with saved_state.Store = database.open(store_options),
-      settings.Given = settings.give(sweeps.RunLimit { max_steps }),
+      settings.Given = settings.give(sweeps.Limits { max_steps, max_jobs }),
       runner.Slices = work_queue.new(runner.slice_capacity) {
     cores.each(config.core_count(port), _ => {
       http.serve(host, port, http_config, sign_in, http.coded_errors, router => {

@@ -9,7 +9,7 @@ pub const slice_time = 10ms
 pub const max_jobs = 100
 
 // A scene only restarts a server afresh if its function has this name.
-pub fn main() { real.serve(slow_slice) }
+pub fn main() { real.serve(slow_slice, max_jobs) }
 
 fn slow_slice(progress: Simulation) -> Simulation {
   _ = tasks.sleep(slice_time)

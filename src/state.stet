@@ -35,7 +35,7 @@ pub State is store.Tables
 
 pub const database = saved_state.Database<State>.new()
 
-const max_runs_per_designer = 100_000
+pub const max_runs_per_designer = 100_000
 
 // Deletes a batch of a removed member's rows, and returns true if there may be more. The library
 // calls it as that member. The sweeps go first, since one that's still running needs its runs.

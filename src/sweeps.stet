@@ -9,22 +9,28 @@ import ./access { Viewer }
 import ./configuration { Config }
 import ./simulation { Outcome }
 import ./state {
-  Run, RunKey, State, Sweep, differs_only_in, new_counts_are_true, new_sweep_describes_runs,
-  one_more_has_counts, stays_consistent,
+  Run, RunKey, State, Sweep, differs_only_in, max_runs_per_designer, new_counts_are_true,
+  new_sweep_describes_runs, one_more_has_counts, stays_consistent,
 }
 import ./timeline
 
 pub const max_runs_per_sweep = 10_000
 
 // A sweep has only this many jobs at a time, and each one that ends adds the next. So a designer's
-// sweeps take turns with each other, and a sweep that's deleted leaves no backlog.
+// sweeps take turns with each other, and a sweep that's deleted leaves no more than these.
 const jobs_per_sweep = 8
 
 pub type Configs = List<Config> where 1 <= it.size <= max_runs_per_sweep
 
-// The operator's limit on the size of one run. The default takes tens of seconds.
-pub data RunLimit { max_steps: Int }
+// The limits on the size of one run, and on how many jobs one designer has.
+pub data Limits { max_steps: Int, max_jobs: Int }
+
+// A run of this size takes about a minute.
 pub const default_max_steps = 10_000_000_000
+
+// A deleted sweep's jobs stay in the queue until their turn comes, so the limit on runs doesn't
+// bound them. This leaves room to delete all the runs that one may keep, and replace them at once.
+pub const default_max_jobs = 2 * max_runs_per_designer
 
 pub data RunJob { designer: Text, sweep: Text, position: Int, config: Config }
 pub RunJob is Json { is_saved = true }
@@ -64,9 +70,15 @@ pub fn submit(edit state: State, edit tx: Tx, configs: Configs) -> Text {
     }
   }
 
-  max_steps = settings.Given<RunLimit>.get().max_steps
+  Limits { max_steps, max_jobs } = settings.Given<Limits>.get()
   if configs.any(config => config.steps() > max_steps) {
     fail error.bad_request("frames times (nodes + slots_per_frame) can't be above {max_steps}")
+  }
+
+  if RunJobs {}.count_for(tx, tx.user_id) + min(configs.size, jobs_per_sweep) > max_jobs {
+    fail error.conflict(
+      "Too many of your runs are queued, counting deleted ones. Try again once some have ended."
+    )
   }
 
   id = tx.new_id()
