@@ -22,6 +22,19 @@ test "a browser signs up, out and in again" {
   })
 }
 
+test "a sign-up that's refused says what to change" {
+  scenarios.run(main.main, () => {
+    for (typed, reason) in [
+      ("name=ann&password=short", "at least 8 characters"),
+      ("name=ann&password=password", "too common"),
+      ("name=ann+&password=a+long+password", "A name can have"),
+    ] {
+      reply = anonymous().post("/forms/join", typed, :form)
+      expect reply.status() == 400 and reply.contains(reason)
+    }
+  })
+}
+
 test "the page shows the chosen runs side by side" {
   scenarios.run(main.main, () => {
     ann = sign_up("ann")
