@@ -1,4 +1,4 @@
-import server/scenarios { anonymous, becomes_true, set_disk_fault, wait }
+import server/scenarios { Reply, anonymous, becomes_true, set_disk_fault, wait }
 import ../configuration { Config }
 import ../main
 import ../scenes { finished_runs, fixed_config, run_sweep, sign_up, small_config, start_sweep }
@@ -31,6 +31,32 @@ test "a sign-up that's refused says what to change" {
     ] {
       reply = anonymous().post("/forms/join", typed, :form)
       expect reply.status() == 400 and reply.contains(reason)
+    }
+  })
+}
+
+// The page has its own words for these three, and otherwise uses the API's.
+fn reason_for(refusal: Reply) -> Text {
+  if refusal.status() == 401 { return "The name or the password is wrong." }
+  if refusal.status() == 409 { return "That name is taken." }
+  if refusal.text_at("error") == "bad_name" { return "A name can have" }
+  refusal.text_at("message")
+}
+
+test "the sign-in form refuses what the API does, and for the same reason" {
+  route = each("join", "login")
+  name = each("ann", "ANN", "newcomer", "", "bo+", "a%2Fb", "x".repeat(65))
+  scenarios.run(main.main, () => {
+    _ = sign_up("ann")
+    for password in ["", "short", "password", "newcomer", "x".repeat(4097), "ann+password"] {
+      typed = "name={name}&password={password}"
+      page = anonymous().post("/forms/{route}", typed, :form)
+      if page.status() == 303 {
+        expect anonymous().post("/login", typed, :form).status() == 200
+      } else {
+        api = anonymous().post("/{route}", typed, :form)
+        expect page.status() == api.status() and page.contains(reason_for(api))
+      }
     }
   })
 }
