@@ -60,10 +60,12 @@ fn log_out(caller: SignedIn<Text>, request: Request) -> Response {
 }
 
 fn refusal(failure: error.Error, name: Str) -> Response {
-  // The library gives these two only a code.
+  // The library gives these only a code. A new password that's refused has the same code as a wrong
+  // one, but comes with its reason.
   problem: Text = match failure.client_code() {
     "taken" => "That name is taken."
-    "bad_password" => "The name or the password is wrong."
+    "bad_name" => "A name can have up to 64 bytes of visible text, with no slash or outer spaces."
+    "bad_password" if failure.status == 401 => "The name or the password is wrong."
     else => failure.public_message()
   }
 
