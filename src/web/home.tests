@@ -2,6 +2,7 @@ import server/scenarios { Reply, anonymous, becomes_true, set_disk_fault, wait }
 import ../configuration { Config }
 import ../main
 import ../scenes { finished_runs, fixed_config, run_sweep, sign_up, small_config, start_sweep }
+import ../slow_server
 
 with scenarios
 
@@ -231,5 +232,15 @@ test "a form that's refused says why, and keeps what was typed" {
     }
 
     expect ann.get("/runs").int_at("total") == 0
+  })
+}
+
+test "the form takes a pasted list of 10,000 seeds" {
+  scenarios.run(slow_server.main, () => {
+    ann = sign_up("ann")
+    seeds = List.filled_by(10_000, at => "{1_000_000_000 + at}").join("+")
+    form = "nodes=5&slots=8&windows=0-7&frames=100&seeds={seeds}"
+    expect ann.post("/forms/sweeps", form, :form).status() == 303
+    expect ann.get("/runs?offset=9999").int_at("runs.0.seed") == 1_000_009_999
   })
 }
