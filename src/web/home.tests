@@ -244,3 +244,25 @@ test "the form takes a pasted list of 10,000 seeds" {
     expect ann.get("/runs?offset=9999").int_at("runs.0.seed") == 1_000_009_999
   })
 }
+
+test "any field can list the largest sweep in its longest values, and one more is too many" {
+  (field, longest) = each(
+    ("nodes", "65535"),
+    ("slots", "65535"),
+    ("windows", "1000000000-1000000000"),
+    ("frames", "1000000000"),
+    ("seeds", "-9223372036854775808"),
+  )
+
+  set_time_limit(2m)
+  scenarios.run(slow_server.main, () => {
+    ann = sign_up("ann")
+    for (runs, status) in [(10_001, 400), (10_000, 303)] {
+      values = "{longest}, ".percent_encode().repeat(runs)
+      form = "nodes=1&slots=1&windows=1&frames=1&seeds=1".replace("{field}=1", "{field}={values}")
+      expect ann.post("/forms/sweeps", form, :form).status() == status
+    }
+
+    expect ann.get("/sweeps").int_at("sweeps.0.runs") == 10_000
+  })
+}
