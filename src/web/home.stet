@@ -13,6 +13,9 @@ import ./sign_in
 const style: Literal = embed "style.css"
 const script: Literal = embed "live.js"
 
+// This leaves room to list each value of the largest sweep.
+const large_form = http.Options { max_body: 50 * sweeps.max_runs_per_sweep }
+
 pub fn add_routes(edit router: http.Router<Text>) {
   router.read("GET /style.css", (_: Anyone) => http.asset("text/css; charset=utf-8", style))
   router.read("GET /live.js", (_: Anyone) => http.asset("text/javascript; charset=utf-8", script))
@@ -20,7 +23,7 @@ pub fn add_routes(edit router: http.Router<Text>) {
     (_, failure) => layout.error_page(failure),
     group => {
       group.read("GET /", show)
-      group.write("POST /forms/sweeps", submit)
+      group.with(large_form, large => large.write("POST /forms/sweeps", submit))
       group.write("POST /forms/sweeps/:id/delete", delete)
       sign_in.add_routes(edit group)
     },
