@@ -23,6 +23,15 @@ test "a browser signs up, out and in again" {
   })
 }
 
+test "pressing Run after the session has ended shows the sign-in form" {
+  scenarios.run(main.main, () => {
+    ann = sign_up("ann")
+    _ = ann.post("/logout", "")
+    reply = ann.post("/forms/sweeps", "nodes=5&slots=8&windows=0-7&frames=100&seeds=1", :form)
+    expect reply.status() == 401 and reply.contains("Create an account")
+  })
+}
+
 test "a sign-up that's refused says what to change" {
   scenarios.run(main.main, () => {
     for (typed, reason) in [
