@@ -275,3 +275,38 @@ test "any field can list the largest sweep in its longest values, and one more i
     expect ann.get("/sweeps").int_at("sweeps.0.runs") == 10_000
   })
 }
+
+test "whatever refuses a request, a browser gets a page to go on from, and a program gets JSON" {
+  path = each(
+    "/forms/sweeps",
+    "/forms/sweeps/ID/delete",
+    "/forms/logout",
+    "/forms/join",
+    "/forms/login",
+    "/sweeps",
+    "/logout",
+  )
+
+  scenarios.run(main.main, () => {
+    ann = sign_up("ann")
+    target = path.replace("ID", run_sweep(ann, [small_config(1)]))
+    form = "nodes=5&slots=8&windows=0-7&frames=100&seeds=1&name=ann&password=ann+password"
+    var refusals = List<Reply>()
+    refusals.push(anonymous().post(target, "", :form))
+    refusals.push(ann.put(target, form, :form))
+    refusals.push(ann.with_header("origin", "https://example.com").post(target, form, :form))
+    refusals.push(ann.post(target, "x".repeat(4_000_001), :form))
+    set_disk_fault(:full)
+    refusals.push(ann.post(target, form, :form))
+
+    for reply in refusals {
+      expect reply.status() >= 400
+      if path.starts_with("/forms/") {
+        expect reply.header("content-type").starts_with("text/html")
+        expect reply.contains("role='alert'") and reply.contains("href=\"/\"")
+      } else {
+        expect not reply.text_at("error").is_empty()
+      }
+    }
+  })
+}
