@@ -41,6 +41,15 @@ fn sign_in(request: http.SignInRequest) -> auth.SignIn<Text> {
   members.identify_caller(request, database.members())
 }
 
+// This is for the whole server, since a group's own format doesn't get a 401, a 413 or a 5xx.
+fn refuse(request: http.Request, failure: error.Error) -> http.Response {
+  if home.is_page(request.path) {
+    home.error_page(failure)
+  } else {
+    http.coded_errors(request, failure)
+  }
+}
+
 fn main() { serve(runner.run_slice, sweeps.default_max_jobs) }
 
 // HOSTS lists the names that the server answers to, and DATA is the folder for its data.
@@ -66,7 +75,7 @@ pub fn serve(run_slice: concurrent fn(Simulation) -> Simulation fails error.Erro
       settings.Given = settings.give(sweeps.Limits { max_steps, max_jobs }),
       runner.Slices = work_queue.new(runner.slice_capacity) {
     cores.each(config.core_count(port), _ => {
-      http.serve(host, port, http_config, sign_in, http.coded_errors, router => {
+      http.serve(host, port, http_config, sign_in, refuse, router => {
         add_routes(edit router)
         runner.run_in_background(edit router, run_slice)
       }, store: database.upkeep())

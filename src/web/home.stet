@@ -1,4 +1,5 @@
 // The comparison page.
+import error
 import server/http { Anyone, IfSignedIn, Request, Response, SignedIn }
 import server/verbs { Verbs }
 import ../access
@@ -19,15 +20,21 @@ const large_form = http.Options { max_body: 50 * sweeps.max_runs_per_sweep }
 pub fn add_routes(edit router: http.Router<Text>) {
   router.read("GET /style.css", (_: Anyone) => http.asset("text/css; charset=utf-8", style))
   router.read("GET /live.js", (_: Anyone) => http.asset("text/javascript; charset=utf-8", script))
-  router.with_errors(
-    (_, failure) => layout.error_page(failure),
-    group => {
-      group.read("GET /", show)
-      group.with(large_form, large => large.write("POST /forms/sweeps", submit))
-      group.write("POST /forms/sweeps/:id/delete", delete)
-      sign_in.add_routes(edit group)
-    },
-  )
+  router.read("GET /", show)
+  router.with(large_form, group => group.write("POST /forms/sweeps", submit))
+  router.write("POST /forms/sweeps/:id/delete", delete)
+  sign_in.add_routes(edit router)
+}
+
+// Whether a person sees the reply to a request for this path.
+pub fn is_page(path: Str) -> Bool { path == "/" or path.starts_with("/forms/") }
+
+pub fn error_page(failure: error.Error) -> Response {
+  if failure.status == 401 {
+    sign_in.form(401, "You're signed out, so that wasn't done.")
+  } else {
+    layout.error_page(failure)
+  }
 }
 
 data Position is http.Query { offset: Size = 0 }

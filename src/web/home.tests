@@ -290,14 +290,21 @@ test "whatever refuses a request, a browser gets a page to go on from, and a pro
   scenarios.run(main.main, () => {
     ann = sign_up("ann")
     target = path.replace("ID", run_sweep(ann, [small_config(1)]))
-    form = "nodes=5&slots=8&windows=0-7&frames=100&seeds=1&name=ann&password=ann+password"
+    name = if path == "/forms/join" { "bo" } else { "ann" }
+    form = "nodes=5&slots=8&windows=0-7&frames=100&seeds=1&name={name}&password=ann+password"
     var refusals = List<Reply>()
     refusals.push(anonymous().post(target, "", :form))
     refusals.push(ann.put(target, form, :form))
     refusals.push(ann.with_header("origin", "https://example.com").post(target, form, :form))
     refusals.push(ann.post(target, "x".repeat(4_000_001), :form))
     set_disk_fault(:full)
-    refusals.push(ann.post(target, form, :form))
+    refusals.push(
+      if path == "/sweeps" {
+        scenes.submit(ann, [small_config(1)])
+      } else {
+        ann.post(target, form, :form)
+      }
+    )
 
     for reply in refusals {
       expect reply.status() >= 400
