@@ -12,7 +12,7 @@ As a frame starts, each node that has no beacon waiting draws a backoff from the
     stet build
     tmp/main
 
-Open http://127.0.0.1:8080, create an account, and run a sweep. The settings are `HOST`, `PORT`, `DATA` (the folder for its data, `data` by default) and `MAX_RUN_STEPS`. A program can do the same, with a cookie for its session:
+Open http://127.0.0.1:8080, create an account, and run a sweep. The settings are `HOST`, `PORT`, `DATA` (the folder for its data, `data` by default), `HOSTS` (the names that it answers to, such as `lab.example.com`) and `MAX_RUN_STEPS`. A program can do the same, with a cookie for its session:
 
     curl -c /tmp/jar 127.0.0.1:8080/join --json '{"name": "ann", "password": "a long password"}'
     curl -b /tmp/jar 127.0.0.1:8080/sweeps --json '{"configurations": [
@@ -30,7 +30,7 @@ Open http://127.0.0.1:8080, create an account, and run a sweep. The settings are
 | `GET /runs.csv` | The same as one CSV file, with no paging |
 | `GET /updates` | Sends the server-sent event `changed` whenever your sweeps change |
 
-A configuration may have 1 to 65,535 nodes and slots per frame, up to a billion frames, backoffs from 0 to a billion, and any signed 64-bit seed. Its frames times (nodes + slots per frame) can't be above `MAX_RUN_STEPS`, which is ten billion by default, or tens of seconds of work. A sweep may have 10,000 runs, and a designer may keep 100,000.
+A configuration may have 1 to 65,535 nodes and slots per frame, up to a billion frames, backoffs from 0 to a billion, and any signed 64-bit seed. Its frames times (nodes + slots per frame) can't be above `MAX_RUN_STEPS`, which is ten billion by default, or about a minute of work. A sweep may have 10,000 runs, and a designer may keep 100,000.
 
 ## What's proved, and what isn't
 
@@ -41,12 +41,12 @@ A configuration may have 1 to 65,535 nodes and slots per frame, up to a billion 
 - The three counts add up to the frames times the slots per frame.
 - Two finished simulations of the same configuration and seed have the same counts, wherever each was paused. That a later release gives the same counts is only tested, against counts from a separate program.
 
-**Proved of what's saved,** for every route and job. These proofs take the store's word for how its tables work, and stop at the rows, so they don't cover reading a request or writing a reply.
+**Proved of what's saved,** for every route and job. These proofs say that what gets saved is right, and not that anything gets saved. They hold from an empty store onward, so rows that are already on disk aren't tested. They take the store's word for how its tables work, and don't cover requests, replies or the queue of jobs.
 - Any counts that are saved are those of a whole run of the configuration that's saved with them.
-- Each of a sweep's runs is there, and its `finished` is the number of them that have counts. That holds from an empty store onward, and rows that are already on disk aren't tested for it.
+- Each of a sweep's runs is there, and its `finished` is the number of them that have counts.
 - A run is added only with its sweep, and removed only when its sweep has gone.
-- A change touches only the rows of the designer that it's made for. That trusts signing in, and a job's record of whose it is.
-- An accepted sweep is saved with the configurations that were read, in order. When a run's outcome is recorded, its counts are saved, unless its sweep has gone.
+- A change touches only the sweeps and runs of the designer that it's made for. That trusts signing in, and a job's record of whose it is.
+- An accepted sweep is saved with the configurations that were read, in order. Saving a run's outcome stores its counts, unless its sweep has gone.
 
 **Checked at every save:**
 - A run's configuration never changes, and nor do its counts once it has them. This is what ties an outcome to the run that asked for it, since no proof follows a job through the queues.
@@ -57,7 +57,8 @@ A configuration may have 1 to 65,535 nodes and slots per frame, up to a billion 
 
 **Only tested:**
 - That no reply, count or refusal tells one designer about another's sweeps.
-- That an accepted sweep finishes despite crashes and disk faults, and that deleting one stops its runs.
+- That a sweep within the limits is accepted, and that it finishes, even after crashes and disk faults.
+- That deleting a sweep stops its runs and leaves the designer's other sweeps alone, and that deleted sweeps can't fill the queue.
 - That designers take turns, so that a single run gets its share beside the long sweeps of up to 63 colleagues. That's in simulated time, and test/run.stet tries three colleagues on the built server.
-- Reading requests and the form, and the rates, order, JSON, CSV and HTML that show the counts, including which heading each number is under.
+- Reading requests and the forms, the reasons given for refusing them, and the rates, order, JSON, CSV and HTML that show the counts, including which heading each number is under.
 - That each change sends an event, and that the page then refreshes. test/live.sh runs the page's script in Node.js, against the built server and a stand-in for a browser, so no test sees the page drawn. It's skipped unless `nodejs` is on the PATH, or `NODE` names the program.

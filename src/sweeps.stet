@@ -148,7 +148,7 @@ pub fn delete(edit state: State, edit tx: Tx, id: Str) {
 }
 
 fn queue_more(state: State, edit tx: Tx, id: Str, edit sweep: Sweep) {
-  // A sweep never stalls: until it has finished, one of its runs is in the queue.
+  // Until a sweep has finished, it counts a run as queued. That the run has a job is only tested.
   claim sweep.finished == sweep.runs or sweep.finished < sweep.queued
   claim sweep.runs == old sweep.runs and sweep.finished == old sweep.finished
   claim tx.user_id == old tx.user_id
