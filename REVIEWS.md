@@ -11,8 +11,19 @@ I read the spec, the code and the claims, and ran the built server on four cores
 
 I saw no wrong count, lost result or leak. There was no browser, so I didn't see the page drawn.
 
-### Bugs, worst first
+### Bugs, worst first, all since fixed
 1. **One designer can fill the server's memory and disk, past their limit.** Queue 40 long runs, and then submit and delete a sweep of eight, 20,000 times. A designer may keep 100,000 runs, so what they cost should have a bound. With 41 runs kept, the server grew from 16 MB to 82 MB in 30 s, still held 74 MB after a restart, and refused nothing.
 2. **Signing up on the page gives the wrong reason.** A password of `x` or `password` should be called too short or too common, as `POST /join` does. The page said "The name or the password is wrong." A name that ends in a space got "bad_name".
 3. **The form refuses a sweep that's within the limits.** Paste 10,000 seeds of ten digits. README.md allows 10,000 runs, and `POST /sweeps` takes these. The form got 413.
 4. **Some of a form's refusals are raw JSON.** Press Run, Delete or Sign out after the session has ended. A browser should get the sign-in page, and it got `{"error":"bad_key",…}`. The 413 above was JSON too.
+
+### For the owner to decide
+The spec doesn't settle these, so they're as they were.
+1. **A crowd can hold up a single run.** Beside 130 designers with eight of the longest runs each, a tiny run took 1 s. At 176 it hadn't finished after two minutes, since all 512 places were taken, and by my estimate it would wait for an hour or more. Anyone may sign up, and I made 300 accounts from one address without being refused. If strangers can reach the service, sign-up should need an invitation. If there are really that many designers, the 512 can be raised, at a cost in memory.
+2. **A designer's single run waits behind their own sweeps.** A tiny run took 162 s behind eight of the longest. Behind ten sweeps it waited for 73 runs to end, though NOTES.md said one, and now says what happens. The alternative is to start a run of the newest sweep first.
+3. **A restart loses the runs in progress.** They begin again and come to the same counts, but on a busy server each may have been going for many minutes. The alternative is to save each run's progress.
+4. **A refresh replaces the whole of the results,** up to once a second during a sweep. From reading src/web/live.js, that would drop the keyboard's focus, a selection and a table's sideways scroll, so Delete may be hard to reach without a mouse. It needs a look in a real browser.
+
+### What the claims permit
+- `submit` could refuse every sweep, and `remove_member` could remove nothing. `delete` could take a designer's other sweeps with it. Tests cover all three.
+- `queue_more` could add no job, though its comment said that a sweep never stalls. The comment and README.md now say that this is only tested.
