@@ -12,6 +12,8 @@ As a frame starts, each node that has no beacon waiting draws a backoff from the
     stet build
     tmp/main
 
+Run it for one team, on its own network. Anyone who can reach it may sign up, and a large enough crowd of accounts can hold up everyone's runs.
+
 Open http://127.0.0.1:8080, create an account, and run a sweep. The settings are `HOST`, `PORT`, `DATA` (the folder for its data, `data` by default), `HOSTS` (the names that it answers to, such as `lab.example.com`) and `MAX_RUN_STEPS`. A program can do the same, with a cookie for its session:
 
     curl -c /tmp/jar 127.0.0.1:8080/join --json '{"name": "ann", "password": "a long password"}'

@@ -18,7 +18,7 @@ I saw no wrong count, lost result or leak. There was no browser, so I didn't see
 4. **Some of a form's refusals are raw JSON.** Press Run, Delete or Sign out after the session has ended. A browser should get the sign-in page, and it got `{"error":"bad_key",…}`. The 413 above was JSON too.
 
 ### For the owner to decide
-The spec doesn't settle these, so they're as they were.
+The spec doesn't settle these, so the review left them as they were. The owner has since decided each one, and NOTES.md has the rules.
 1. **A crowd can hold up a single run.** Beside 130 designers with eight of the longest runs each, a tiny run took 1 s. At 176 it hadn't finished after two minutes, since all 512 places were taken, and by my estimate it would wait for an hour or more. Anyone may sign up, and I made 300 accounts from one address without being refused. If strangers can reach the service, sign-up should need an invitation. If there are really that many designers, the 512 can be raised, at a cost in memory.
 2. **A designer's single run waits behind their own sweeps.** A tiny run took 162 s behind eight of the longest. Behind ten sweeps it waited for 73 runs to end, though NOTES.md said one, and now says what happens. The alternative is to start a run of the newest sweep first.
 3. **A restart loses the runs in progress.** They begin again and come to the same counts, but on a busy server each may have been going for many minutes. The alternative is to save each run's progress.
