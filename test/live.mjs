@@ -142,7 +142,7 @@ const tests = {
   async "a sweep is deleted only if the designer confirms it"(ann) {
     await runSweep(ann, 11);
     const tab = await openPage(ann);
-    const target = { matches: (selector) => tab.shows(`<form class="${selector.slice(1)}"`) };
+    const [target] = tab.results.querySelectorAll("form");
     for (const confirms of [false, true]) {
       let isSent = true;
       tab.confirms = confirms;

@@ -1,40 +1,7 @@
 // Stands in for a browser's tab. It loads a page from the real server and runs that page's script,
 // whose requests and event streams are real too. Its timers run only when a test calls `pass`.
 import vm from "node:vm";
-
-class Listeners {
-  handlers = [];
-  addEventListener(type, handler) { this.handlers.push({ type, handler }); }
-  emit(type, event = { target: this }) {
-    for (const each of this.handlers) if (each.type === type) each.handler(event);
-  }
-}
-
-// An element's content is kept as one piece of HTML.
-class Element extends Listeners {
-  constructor(content, href) {
-    super();
-    this.childNodes = [content];
-    this.href = href;
-  }
-
-  replaceChildren(...nodes) { this.childNodes = nodes; }
-}
-
-class Document extends Listeners {
-  hidden = false;
-  elements = new Map();
-
-  constructor(html) {
-    super();
-    for (const [, , id, rest, content] of html.matchAll(/<(\w+) id="(\w+)"([^>]*)>(.*?)<\/\1>/gs)) {
-      const href = rest.match(/href="([^"]*)"/)?.[1].replaceAll("&amp;", "&");
-      this.elements.set(id, new Element(content, href));
-    }
-  }
-
-  getElementById(id) { return this.elements.get(id) ?? null; }
-}
+import { Document, Listeners } from "./dom.mjs";
 
 class EventSource extends Listeners {
   static CLOSED = 2;
@@ -91,7 +58,7 @@ export class Tab {
     const tab = new Tab();
     const html = await (await fetch(path)).text();
     const script = await (await fetch(html.match(/<script type="module" src="([^"]*)"/)[1])).text();
-    tab.document = new Document(html);
+    tab.document = new Document(html, { isShown: true });
 
     const send = async (...request) => (tab.faults.shift() ?? fetch)(...request);
     vm.runInNewContext(`"use strict"; ${script}`, {
@@ -100,7 +67,7 @@ export class Tab {
       confirm: () => tab.confirms,
       setTimeout: (run, ms) => { tab.timers.push({ due: tab.now + ms, run }); },
       fetch: (address) => { tab.refreshTimes.push(tab.now); return send(address); },
-      DOMParser: class { parseFromString(text) { return new Document(text); } },
+      DOMParser: class { parseFromString(text) { return new Document(text, { isShown: false }); } },
       EventSource: class extends EventSource {
         constructor(address) { super(address, send); tab.streams.push(this); }
       },
