@@ -35,13 +35,30 @@ async function until(what, isTrue) {
 const untilTab = (tab, what, isTrue) =>
   until(what, async () => { await tab.pass(100); return isTrue(); });
 
-// Runs a sweep in which one node succeeds in each frame, and returns its id.
+// In this run, one node succeeds in each frame.
+const loneNode = (frames) =>
+  ({ nodes: 1, slots_per_frame: 2, backoff_min: 0, backoff_max: 1, frames, seed: 1 });
+
+// This one outlasts any test.
+const endless = { ...loneNode(1_000_000_000), nodes: 8 };
+
+const startSweep = async (ann, configurations) =>
+  (await (await ann("/sweeps", post({ configurations }))).json()).id;
+
+const deleteSweep = (ann, id) => ann(`/sweeps/${id}`, { method: "DELETE" });
+
+const untilFinished = (ann, id, runs) =>
+  until("the runs finish", async () => (await (await ann(`/sweeps/${id}`)).json()).finished === runs);
+
+// Runs a sweep of one `loneNode`, and returns its id.
 async function runSweep(ann, frames) {
-  const config = { nodes: 1, slots_per_frame: 2, backoff_min: 0, backoff_max: 1, frames, seed: 1 };
-  const { id } = await (await ann("/sweeps", post({ configurations: [config] }))).json();
-  await until("the run finishes", async () => (await (await ann(`/sweeps/${id}`)).json()).finished);
+  const id = await startSweep(ann, [loneNode(frames)]);
+  await untilFinished(ann, id, 1);
   return id;
 }
+
+// Takes some of the eight places for a designer's runs in progress, until it's deleted.
+const startBlocker = (ann, places) => startSweep(ann, Array(places).fill(endless));
 
 const countsOf = (frames) => `<td>${frames}<td>0<td>${frames}`;
 
@@ -51,6 +68,19 @@ async function openPage(ann, path = "/") {
   await until("the page has refreshed", () => tab.timers.length > 0);
   await tab.pass(1000);
   return tab;
+}
+
+const firstIn = (element, selector) => element.querySelectorAll(selector)[0];
+
+function assertFocus(tab, expected) {
+  const actual = tab.document.activeElement;
+  assert.ok(actual === expected, `the focus is on <${actual.localName}>, and not on ${expected}`);
+}
+
+function assertFocusOnDelete(tab, row, id) {
+  const form = firstIn(tab.sweepRows[row], "form");
+  assert.equal(form.getAttribute("action"), `/forms/sweeps/${id}/delete`);
+  assertFocus(tab, firstIn(form, "button"));
 }
 
 const tests = {
@@ -134,7 +164,7 @@ const tests = {
     await untilTab(tab, "both have finished", () => tab.shows(other) && !tab.shows("0 of 1"));
     assert.ok(tab.shows(countsOf(11)) && !tab.shows(countsOf(12)));
 
-    await ann(`/sweeps/${chosen}`, { method: "DELETE" });
+    await deleteSweep(ann, chosen);
     await untilTab(tab, "the page is reloaded", () => tab.navigatedTo === address);
     return tab;
   },
@@ -150,6 +180,99 @@ const tests = {
       assert.equal(isSent, confirms);
     }
 
+    return tab;
+  },
+
+  async "the focus stays on a running sweep's Delete button as a run finishes"(ann) {
+    const blocker = await startBlocker(ann, 8);
+    const a = await startSweep(ann, [loneNode(11), endless]);
+    const tab = await openPage(ann);
+    firstIn(tab.sweepRows[0], "button").focus();
+    assert.ok(!tab.shows(countsOf(11)));
+
+    await deleteSweep(ann, blocker);
+    await untilTab(tab, "the counts are shown", () => tab.shows(countsOf(11)));
+    assertFocusOnDelete(tab, 0, a);
+    await deleteSweep(ann, a);
+    return tab;
+  },
+
+  async "the focus follows a Delete button when a new sweep takes its row"(ann) {
+    const a = await runSweep(ann, 11);
+    const tab = await openPage(ann);
+    firstIn(tab.sweepRows[0], "button").focus();
+
+    const b = await runSweep(ann, 12);
+    await untilTab(tab, "the new sweep is shown", () => tab.shows(b));
+    assertFocusOnDelete(tab, 1, a);
+    return tab;
+  },
+
+  async "no other link or button gets the focus of a sweep that has been deleted"(ann) {
+    await runSweep(ann, 12);
+    const a = await runSweep(ann, 11);
+    const tab = await openPage(ann);
+    firstIn(tab.sweepRows[0], "button").focus();
+
+    await deleteSweep(ann, a);
+    await untilTab(tab, "the sweep has gone", () => !tab.shows(a));
+    assertFocus(tab, tab.document.body);
+    return tab;
+  },
+
+  async "the focus follows a run when another of its sweep's has a lower rate"(ann) {
+    // The endless run takes the last place, so the one behind it is the second to finish.
+    const blocker = await startBlocker(ann, 7);
+    const colliding = { ...loneNode(11), nodes: 2, backoff_max: 0 };
+    const a = await startSweep(ann, [colliding, endless, loneNode(12)]);
+    await untilFinished(ann, a, 1);
+    const tab = await openPage(ann, "/?order=collision_rate");
+    assert.match(tab.runRows[0].textContent, /50.00%/);
+    firstIn(tab.runRows[0], "a").focus();
+
+    await deleteSweep(ann, blocker);
+    await untilTab(tab, "the counts are shown", () => tab.shows(countsOf(12)));
+    assert.match(tab.runRows[1].textContent, /50.00%/);
+    assertFocus(tab, firstIn(tab.runRows[1], "a"));
+    await deleteSweep(ann, a);
+    return tab;
+  },
+
+  async "a refresh scrolls neither the tables nor the page"(ann) {
+    await runSweep(ann, 11);
+    const tab = await openPage(ann);
+    const download = () =>
+      tab.results.querySelectorAll("a").find((link) => link.textContent === "Download CSV");
+    download().focus();
+    tab.tables[0].scrollLeft = 40;
+    tab.tables[1].scrollLeft = 300;
+    tab.document.scrollY = 70;
+
+    await runSweep(ann, 12);
+    await untilTab(tab, "the counts are shown", () => tab.shows(countsOf(12)));
+    assert.deepEqual(tab.tables.map((table) => table.scrollLeft), [40, 300]);
+    assertFocus(tab, download());
+    assert.equal(tab.document.scrollY, 70);
+    return tab;
+  },
+
+  async "a designer who moves to a field before the reply comes stays there"(ann) {
+    await runSweep(ann, 11);
+    const tab = await openPage(ann);
+    const seeds = () =>
+      tab.document.querySelectorAll("input").find((field) => field.getAttribute("name") === "seeds");
+    firstIn(tab.sweepRows[0], "button").focus();
+
+    const reply = tab.holdNextReply();
+    await runSweep(ann, 12);
+    await untilTab(tab, "a refresh is asked for", () => tab.faults.length === 0);
+    seeds().focus();
+    seeds().value = "7";
+
+    reply(await (await ann("/")).text());
+    await untilTab(tab, "the counts are shown", () => tab.shows(countsOf(12)));
+    assertFocus(tab, seeds());
+    assert.equal(seeds().value, "7");
     return tab;
   },
 };

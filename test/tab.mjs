@@ -78,6 +78,9 @@ export class Tab {
 
   get results() { return this.document.getElementById("results"); }
   get openStreams() { return this.streams.filter((each) => each.readyState !== EventSource.CLOSED); }
+  get tables() { return this.results.querySelectorAll(".scroll"); }
+  get sweepRows() { return this.tables[0].querySelectorAll("tr").slice(1); }
+  get runRows() { return this.tables[1].querySelectorAll("tr").slice(1); }
   shows(text) { return this.results.childNodes.join("").includes(text); }
 
   async pass(ms) {
@@ -86,6 +89,18 @@ export class Tab {
     this.timers = this.timers.filter((timer) => timer.due > this.now);
     for (const timer of due) timer.run();
     await new Promise((resolve) => setImmediate(resolve));
+  }
+
+  // Answers the script's next request at once, but holds back the body until it's given to the
+  // function that this returns.
+  holdNextReply() {
+    let body;
+    const stream = new ReadableStream({ start(controller) { body = controller; } });
+    this.faults.push(() => new Response(stream));
+    return (html) => {
+      body.enqueue(Buffer.from(html));
+      body.close();
+    };
   }
 
   setHidden(hidden) {
