@@ -12,6 +12,7 @@ export class Listeners {
 class Element extends Listeners {
   parentNode = null;
   childNodes = []; // Text is a plain string.
+  #attributes = {};
   #scrollLeft = 0;
 
   // `startTag` is the tag as the server wrote it.
@@ -19,17 +20,27 @@ class Element extends Listeners {
     super();
     this.localName = localName;
     this.startTag = startTag;
+    if (!startTag.includes("=")) return;
+    for (const [, name, , value] of startTag.matchAll(/ ([\w-]+)=(["'])(.*?)\2/g)) {
+      this.#attributes[name] = value.replaceAll("&amp;", "&");
+    }
   }
 
-  getAttribute(name) {
-    return this.startTag.match(` ${name}=(["'])(.*?)\\1`)?.[2].replaceAll("&amp;", "&") ?? null;
-  }
-
+  getAttribute(name) { return this.#attributes[name] ?? null; }
   get id() { return this.getAttribute("id") ?? ""; }
   get href() { return this.getAttribute("href"); }
   get children() { return this.childNodes.filter((node) => node instanceof Element); }
-  get descendants() { return this.children.flatMap((child) => [child, ...child.descendants]); }
+  get descendants() { return this.#addDescendants([]); }
   get textContent() { return this.childNodes.map((node) => node.textContent ?? node).join(""); }
+
+  #addDescendants(found) {
+    for (const child of this.children) {
+      found.push(child);
+      child.#addDescendants(found);
+    }
+
+    return found;
+  }
 
   // The document that it's in, if it's in one.
   get document() { return this.parentNode?.document ?? null; }
@@ -94,7 +105,7 @@ const endedBy = { td: "td, th", th: "td, th", tr: "td, th, tr" };
 
 export class Document extends Element {
   hidden = false;
-  body = new Element("body");
+  body = new Element("body", "<body>");
   focused = null;
   scrollY = 0;
 

@@ -42,6 +42,10 @@ const loneNode = (frames) =>
 // This one outlasts any test.
 const endless = { ...loneNode(1_000_000_000), nodes: 8 };
 
+// No two of these have the same seed, so a person can tell their rows apart.
+const withSeeds = (runs, configFor) =>
+  Array.from({ length: runs }, (_, seed) => ({ ...configFor(seed), seed }));
+
 const startSweep = async (ann, configurations) =>
   (await (await ann("/sweeps", post({ configurations }))).json()).id;
 
@@ -58,7 +62,7 @@ async function runSweep(ann, frames) {
 }
 
 // Takes some of the eight places for a designer's runs in progress, until it's deleted.
-const startBlocker = (ann, places) => startSweep(ann, Array(places).fill(endless));
+const startBlocker = (ann, places) => startSweep(ann, withSeeds(places, () => endless));
 
 const countsOf = (frames) => `<td>${frames}<td>0<td>${frames}`;
 
@@ -81,6 +85,88 @@ function assertFocusOnDelete(tab, row, id) {
   const form = firstIn(tab.sweepRows[row], "form");
   assert.equal(form.getAttribute("action"), `/forms/sweeps/${id}/delete`);
   assertFocus(tab, firstIn(form, "button"));
+}
+
+// What a link or a button does, as a person would tell: by its label, and its row's sweep and seed.
+function jobOf(control) {
+  const row = control.closest("tr");
+  const seed = row?.children[5]?.textContent.trim();
+  return [control.textContent, row && firstIn(row, "a").href, seed].join(" ");
+}
+
+// Has runs finish, and sweeps come and go, so that rows move, leave the list and change pages.
+// Returns a map from each of a few addresses to the pages that it showed along the way.
+async function recordPages(ann) {
+  const blocker = await startBlocker(ann, 8);
+  const thinningOut = (runs) => withSeeds(runs, (at) => ({ ...loneNode(50), nodes: 4 - at % 4 }));
+  const kept = await startSweep(ann, thinningOut(4));
+  const addresses = ["/", "/?order=collision_rate&offset=1", `/?order=busy_collision_rate&sweep=${kept}`];
+  const pages = new Map(addresses.map((address) => [address, []]));
+  const record = async () => {
+    for (const [address, shown] of pages) shown.push(await (await ann(address)).text());
+  };
+
+  await record();
+  const other = await startSweep(ann, thinningOut(3));
+  await record();
+  await deleteSweep(ann, blocker);
+  await untilFinished(ann, kept, 4);
+  await untilFinished(ann, other, 3);
+  await record();
+  await deleteSweep(ann, other);
+  await record();
+  for (let sweep = 0; sweep < 10; sweep++) await runSweep(ann, 11);
+  await record();
+  for (const runs of [200, 2]) {
+    await untilFinished(ann, await startSweep(ann, thinningOut(runs)), runs);
+    await record();
+  }
+
+  return pages;
+}
+
+// Picks an item. Every run of the tests makes the same picks.
+let drawn = 1;
+function draw(items) {
+  drawn = drawn * 48_271 % 2_147_483_647;
+  return items[drawn % items.length];
+}
+
+// Perhaps moves the focus, to any part of the page, and scrolls.
+function wander(tab) {
+  const [header, form] = [firstIn(tab.document, "header"), firstIn(tab.document, ".fields")];
+  const part = draw([null, header, form, ...tab.results.querySelectorAll("nav, table")]);
+  if (part) draw(part.querySelectorAll("a, button, input"))?.focus();
+  for (const table of tab.tables) table.scrollLeft = draw([table.scrollLeft, 0, 40, 300.5, 500]);
+  tab.document.scrollY = draw([0, 70, 900]);
+}
+
+// Refreshes the tab with this page while the designer wanders, and checks that they keep their place.
+async function assertKeepsPlace(tab, html) {
+  const { document, results } = tab;
+  const reply = tab.holdNextReply();
+  wander(tab);
+  tab.streams[0].emit("changed");
+  await tab.pass(0);
+  wander(tab);
+
+  const { activeElement, scrollY } = document;
+  const job = results.contains(activeElement) ? jobOf(activeElement) : null;
+  const scrolled = tab.tables.map((table) => table.scrollLeft);
+  document.maxScrollLeft = draw([500, 500, 100]);
+  reply(html);
+  await until("the page has refreshed", () => tab.timers.length > 0);
+  await tab.pass(1000);
+
+  const sent = html.match(/<section id="results">.*<\/section>/s)[0].replace(/<\/\w+>/g, "");
+  assert.ok(`${results}` === sent, "the new results aren't shown");
+  const same = results.querySelectorAll("a, button").find((control) => jobOf(control) === job);
+  assertFocus(tab, job === null ? activeElement : same ?? document.body);
+  assert.equal(document.scrollY, scrollY);
+  assert.deepEqual(
+    tab.tables.map((table) => table.scrollLeft),
+    tab.tables.map((_, at) => Math.min(scrolled[at] ?? 0, document.maxScrollLeft)),
+  );
 }
 
 const tests = {
@@ -273,6 +359,18 @@ const tests = {
     await untilTab(tab, "the counts are shown", () => tab.shows(countsOf(12)));
     assertFocus(tab, seeds());
     assert.equal(seeds().value, "7");
+    return tab;
+  },
+
+  async "wherever the designer is, and whatever changes, a refresh keeps their place"(ann) {
+    const noRuns = await (await ann("/")).text();
+    let tab;
+    for (const [address, pages] of await recordPages(ann)) {
+      tab = await openPage(ann, address);
+      tab.close(); // so that the only events are this test's
+      for (let step = 0; step < 300; step++) await assertKeepsPlace(tab, draw([noRuns, ...pages]));
+    }
+
     return tab;
   },
 };

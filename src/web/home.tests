@@ -213,6 +213,23 @@ test "a long comparison comes in pages" {
   })
 }
 
+// A refresh finds the designer's place by these. test/live.mjs has the rest of that.
+test "each link, button and table in the results has an id of its own, even if runs are alike" {
+  scenarios.run(slow_server.main, () => {
+    ann = sign_up("ann")
+    for _ in 0..2 { _ = scenes.submit(ann, List.filled(101, small_config(1))) }
+
+    page = ann.get("/?offset=1").body.replace("'", "\"")
+    expect page.contains("Previous") and page.contains("Next")
+    results = page.cut_text(`<section id="results">`).1 else panic("the page has no results")
+    for tag in results.split('<') {
+      if tag.cut('>').0.cut(' ').0 is not ("a" | "button" | "div") { continue }
+      rest = tag.cut_text(` id="`).1 else panic("a tag has no id")
+      expect page.count(" id=\"{rest.cut('"').0}\"") == 1
+    }
+  })
+}
+
 test "a sweep is submitted and deleted from the page, but not from another site's" {
   scenarios.run(main.main, () => {
     var browser = anonymous().with_cookies()
