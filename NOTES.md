@@ -8,6 +8,8 @@
 5. A colleague's large sweep doesn't hold up my single run, so long as no more than 63 colleagues are busy.
 6. A sweep that was accepted gets finished, even after a crash, and its results never change.
 7. Nobody else can see or change my sweeps.
+8. A refresh never moves my focus to a different link or button, above all to another sweep's Delete.
+9. The page shows each result as it comes in, wherever my focus is.
 
 ## Other rules
 - A node with no beacon waiting draws a backoff as a frame starts, and a backoff of 0 sends in that frame's first slot. A longer wait than the frame carries on into the next frames. The node draws again at the start of the frame after the one that it sent in, and never repeats a beacon that collided.
@@ -21,3 +23,5 @@
 - A sweep has up to 8 of its runs in the queue at a time, and if it's deleted, those stay until their turn comes. A sweep that would give its designer more than 200,000 there is refused with 409.
 - Each designer has up to 8 runs in progress, and the server up to 512. Past that, a run waits for others to end, and a designer's runs begin in the order that they were queued.
 - The page lists the 10 newest sweeps and any others that are being compared, and 200 runs at a time. It refreshes at most once a second, and not while its tab is hidden.
+- A refresh keeps the designer's place, as it is when the new results are put in. Each table stays scrolled sideways as far as it was, or as far as it now can be, and the page doesn't scroll. Selected text may be lost.
+- After a refresh, the focus is on the link or button that does the same job for the same sweep or run, wherever its row has moved. If that's no longer shown, none has it. A focus outside the results stays there.

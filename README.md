@@ -63,4 +63,4 @@ A configuration may have 1 to 65,535 nodes and slots per frame, up to a billion 
 - That deleting a sweep stops its runs and leaves the designer's other sweeps alone, and that deleted sweeps can't fill the queue.
 - That designers take turns, so that a single run gets its share beside the long sweeps of up to 63 colleagues. That's in simulated time, and test/run.stet tries three colleagues on the built server.
 - Reading requests and the forms, the reasons given for refusing them, and the rates, order, JSON, CSV and HTML that show the counts, including which heading each number is under.
-- That each change sends an event, and that the page then refreshes. test/live.sh runs the page's script in Node.js, against the built server and a stand-in for a browser, so no test sees the page drawn. It's skipped unless `nodejs` is on the PATH, or `NODE` names the program.
+- That each change sends an event, and that the page then refreshes, keeping the focus on the same link or button and each table's sideways scroll. test/live.sh runs the page's script in Node.js, against the built server and a stand-in for a browser, so no test sees the page drawn, or a real browser's focus and scrolling. It's skipped unless `nodejs` is on the PATH, or `NODE` names the program.

@@ -14,7 +14,18 @@ async function refresh() {
 
   // There are none if the designer has signed out, or a sweep on show has been deleted.
   if (!fresh) location.assign(address);
-  else results.replaceChildren(...fresh.childNodes);
+  else replaceResults(fresh);
+}
+
+// The designer keeps their place, since a link, a button or a table has the same id in every refresh.
+function replaceResults(fresh) {
+  const focusedId = results.contains(document.activeElement) ? document.activeElement.id : null;
+  const tables = () => [...results.querySelectorAll(".scroll")];
+  const scrolled = new Map(tables().map((table) => [table.id, table.scrollLeft]));
+
+  results.replaceChildren(...fresh.childNodes);
+  if (focusedId) document.getElementById(focusedId)?.focus({ preventScroll: true });
+  for (const table of tables()) table.scrollLeft = scrolled.get(table.id) ?? 0;
 }
 
 async function onChange() {

@@ -1,4 +1,7 @@
 // The part of the comparison page that shows a designer's sweeps and runs.
+//
+// After a refresh, live.js finds the designer's place again by its id. So each link, button and
+// table has one, which says what it does and for which sweep or run, and never where it's shown.
 import markup
 import time
 import ../access { Viewer }
@@ -19,17 +22,17 @@ pub fn render(state: State, viewer: Viewer, selection: Selection, offset: Size) 
   everything = address("/", Selection { order: selection.order })
   """
     <h2>Recent sweeps</h2>
-    <div class="scroll"><table>
+    <div class="scroll" id="sweeps"><table>
       <tr><th>Sweep<th>Submitted<th>Finished runs<th><th></tr>
       {sweep_rows}
     </table></div>
     <h2>Runs</h2>
     <nav>
-      <a href="{everything}" aria-current="{selection.sweep.is_empty()}">All sweeps</a>
+      <a id="all-sweeps" href="{everything}" aria-current="{selection.sweep.is_empty()}">All sweeps</a>
       {Order.all.map(order => order_link(order, selection))}
-      <a href="{address("/runs.csv", selection)}">Download CSV</a>
+      <a id="download" href="{address("/runs.csv", selection)}">Download CSV</a>
     </nav>
-    <div class="scroll"><table>
+    <div class="scroll" id="runs"><table>
       <tr><th>Sweep<th>Nodes<th>Slots per frame<th>Backoff<th>Frames<th>Seed<th>Successes
         <th>Collisions<th>Idle<th>Collision rate, of all slots<th>Of busy slots</tr>
       {run_rows}
@@ -54,8 +57,10 @@ fn listed_sweeps(state: State, viewer: Viewer, selection: Selection) -> List<Tex
   ids.keys()
 }
 
-// Ids begin with the time, so their ends are what tells them apart.
-fn sweep_link(id: Str) -> Html { "<a href='/?sweep={id}'><code>{id.last_bytes(6)}</code></a>" }
+// Sweeps' ids begin with the time, so their ends are what tells them apart.
+fn sweep_link(link_id: Str, sweep: Str) -> Html {
+  "<a id='{link_id}' href='/?sweep={sweep}'><code>{sweep.last_bytes(6)}</code></a>"
+}
 
 fn sweep_row(id: Text, sweep: Sweep, selection: Selection) -> Html {
   (label, chosen) = if selection.sweep.has(id) {
@@ -65,10 +70,10 @@ fn sweep_row(id: Text, sweep: Sweep, selection: Selection) -> Html {
   }
 
   """
-    <tr><td>{sweep_link(id)}<td>{time.format(sweep.submitted_at)}
+    <tr><td>{sweep_link("sweep-{id}", id)}<td>{time.format(sweep.submitted_at)}
       <td>{sweep.finished} of {sweep.runs} <progress value="{sweep.finished}" max="{sweep.runs}"></progress>
-      <td><a href="{address("/", Selection { ..selection, sweep: chosen })}">{label}</a>
-      <td><form class="delete" method="post" action="/forms/sweeps/{id}/delete"><button>Delete</button></form></tr>
+      <td><a id="compare-{id}" href="{address("/", Selection { ..selection, sweep: chosen })}">{label}</a>
+      <td><form class="delete" method="post" action="/forms/sweeps/{id}/delete"><button id="delete-{id}">Delete</button></form></tr>
     """
 }
 
@@ -80,7 +85,8 @@ table order_label(order: Order) -> Str {
 
 fn order_link(order: Order, selection: Selection) -> Html {
   target = address("/", Selection { ..selection, order })
-  "<a href='{target}' aria-current='{order == selection.order}'>{order_label(order)}</a>"
+  is_current = order == selection.order
+  "<a href='{target}' id='order-{order.name}' aria-current='{is_current}'>{order_label(order)}</a>"
 }
 
 fn run_row(line: Line) -> Html {
@@ -95,7 +101,8 @@ fn run_row(line: Line) -> Html {
   }
 
   """
-    <tr><td>{sweep_link(line.sweep)}<td>{line.nodes}<td>{line.slots_per_frame}
+    <tr><td>{sweep_link("run-{line.sweep}-{line.position}", line.sweep)}
+      <td>{line.nodes}<td>{line.slots_per_frame}
       <td>{line.backoff_min}–{line.backoff_max}<td>{line.frames.with_commas()}<td>{line.seed}
       {outcome}</tr>
     """
@@ -122,11 +129,11 @@ fn pager(total: Size, selection: Selection, offset: Size) -> Html {
 
   if offset > 0 {
     earlier = max(min(offset, total) - runs_per_page, 0)
-    parts.push("<a href='{address("/", selection, earlier)}'>Previous</a>")
+    parts.push("<a id='previous' href='{address("/", selection, earlier)}'>Previous</a>")
   }
 
   if end < total {
-    parts.push("<a href='{address("/", selection, end)}'>Next</a>")
+    parts.push("<a id='next' href='{address("/", selection, end)}'>Next</a>")
   }
 
   "<nav>{parts}</nav>"
