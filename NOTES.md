@@ -10,6 +10,9 @@
 7. Nobody else can see or change my sweeps.
 8. A refresh never moves my focus to a different link or button, above all to another sweep's Delete.
 9. The page shows each result as it comes in, wherever my focus is.
+10. A design's counts, rates and margin depend only on which seeds have finished, never on how often, in what order or in which sweeps they ran.
+11. A design's three counts add up to its finished seeds times its frames times its slots per frame.
+12. No rival beats the success rate of a design that's called best.
 
 ## Other rules
 - A node with no beacon waiting draws a backoff as a frame starts, and a backoff of 0 sends in that frame's first slot. A longer wait than the frame carries on into the next frames. The node draws again at the start of the frame after the one that it sent in, and never repeats a beacon that collided.
@@ -22,6 +25,16 @@
 - Deleting a sweep stops its runs, and deleting an account deletes its sweeps.
 - A sweep has up to 8 of its runs in the queue at a time, and if it's deleted, those stay until their turn comes. A sweep that would give its designer more than 200,000 there is refused with 409.
 - Each designer has up to 8 runs in progress, and the server up to 512. Past that, a run waits for others to end, and a designer's runs begin in the order that they were queued.
-- The page lists the 10 newest sweeps and any others that are being compared, and 200 runs at a time. It refreshes at most once a second, and not while its tab is hidden.
+- The page lists the 10 newest sweeps and any others that are being compared, and 200 runs or designs at a time. It refreshes at most once a second, and not while its tab is hidden.
 - A refresh keeps the designer's place, as it is when the new results are put in. Each table stays scrolled sideways as far as it was, or as far as it now can be, and the page doesn't scroll. Selected text may be lost.
 - After a refresh, the focus is on the link or button that does the same job for the same sweep or run, wherever its row has moved. If that's no longer shown, none has it. A focus outside the results stays there.
+- A design is a configuration without its seed. A seed counts once, however often it's repeated, and is finished if any of its chosen runs is. A design's counts are summed over its finished seeds, and its rates are those of the sums. `success_rate` is successes over all slots.
+- `margin` is half the width of the success rate's 95% confidence interval. For n finished seeds, that's Student's two-sided t for n − 1 degrees of freedom, times the sample standard deviation of their success rates, over √n. It's right to one part in a thousand, however large the counts.
+- With no finished seed, a design has no counts, rates, margin or verdict. With one, it has no margin or verdict.
+- A design's rivals have the same number of nodes and a margin, whichever page they're on. It's `best` if no rival has a higher success rate, so several may be. Otherwise it's `close` if its rate plus its margin is at least some best rival's rate minus that rival's margin, and `behind` if not.
+- Designs are listed by fewest nodes, and then by highest success rate, with those that have none last. Ties go by slots per frame, the window's low end, its high end and frames, lowest first.
+- Success rates are compared as exact fractions, so two that print alike may not tie.
+- A ceiling leaves out each design whose busy collision rate, as it's reported, is above it, from `total` and the verdicts too. A design exactly at it, or with no such rate, stays. The API refuses anything but a number from 0 to 1 with 400, even an empty value.
+- The page takes the ceiling as a percentage, with or without a % sign, and blank means none. A bad value comes back as typed, with the reason, and no designs are shown until it's mended. If the ceiling leaves nothing, the page says so.
+- Switching between runs and designs keeps the chosen sweeps. Paging, choosing sweeps and downloading keep the ceiling. Running or deleting a sweep from the designs view returns to it, for all sweeps, with the same ceiling. A refresh never disturbs a ceiling that's being typed.
+- With 100,000 runs, the list of designs, its file and its page each answer within a second.
