@@ -7,6 +7,7 @@ import server/updates
 import server/verbs { Verbs }
 import ./access
 import ./comparison { Line, Selection }
+import ./designs
 import ./state { database, Sweep }
 import ./sweeps
 
@@ -18,6 +19,7 @@ pub fn add_routes(edit router: http.Router<Text>) {
   router.write("DELETE /sweeps/:id", delete_sweep)
   router.read("GET /runs", list_runs)
   router.read("GET /runs.csv", download_runs)
+  router.read("GET /designs", list_designs)
   router.stream("GET /updates", watch)
 }
 
@@ -63,14 +65,14 @@ fn delete_sweep(caller: SignedIn<Text>, request: Request, id: Str) -> Response {
   })
 }
 
-data RunsWanted is http.Query { offset: Size = 0, limit: PageSize = 100 }
+data PageWanted is http.Query { offset: Size = 0, limit: PageSize = 100 }
 data RunsResponse is Json { total: Int, runs: List<Line> }
 
 fn list_runs(
   caller: SignedIn<Text>,
   request: Request,
   selection: Selection,
-  wanted: RunsWanted,
+  wanted: PageWanted,
 ) -> RunsResponse {
   database.read(request, state => {
     lines = comparison.compare(state, access.viewer_for(caller), selection)
@@ -88,6 +90,24 @@ fn download_runs(caller: SignedIn<Text>, request: Request, selection: Selection)
     }
 
     sheets.download("runs.csv", sheet)
+  })
+}
+
+data DesignsWanted is http.Query { sweep: List<Text> = [] }
+data DesignsResponse is Json { total: Int, designs: List<designs.Line> }
+
+fn list_designs(
+  caller: SignedIn<Text>,
+  request: Request,
+  wanted: DesignsWanted,
+  page: PageWanted,
+) -> DesignsResponse {
+  database.read(request, state => {
+    lines = designs.compare(comparison.chosen_runs(state, access.viewer_for(caller), wanted.sweep))
+    DesignsResponse {
+      total: lines.size,
+      designs: comparison.page_of(lines, page.offset, page.limit),
+    }
   })
 }
 

@@ -37,7 +37,7 @@ pub Line is csv.Csv
 // given.
 pub fn compare(state: State, viewer: Viewer, selection: Selection) -> List<Line> {
   var lines = List<Line>()
-  for id in reverse selected_ids(state, viewer, selection) {
+  for id in reverse selected_ids(state, viewer, selection.sweep) {
     for row in state.runs.all().under((viewer.designer(), id)) {
       lines.push(line_for(id, row.key().2, viewer.open(row.value())))
     }
@@ -52,19 +52,31 @@ pub fn compare(state: State, viewer: Viewer, selection: Selection) -> List<Line>
   lines
 }
 
+// The runs of the sweeps that are named, or of all the viewer's sweeps if none is.
+pub fn chosen_runs(state: State, viewer: Viewer, named: [Text]) -> List<Run> {
+  var runs = List<Run>()
+  for id in selected_ids(state, viewer, named) {
+    for row in state.runs.all().under((viewer.designer(), id)) {
+      runs.push(viewer.open(row.value()))
+    }
+  }
+
+  runs
+}
+
 // A page that starts past the end is empty.
-pub fn page_of(lines: [Line], offset: Size, limit: Size) -> List<Line> {
+pub fn page_of<T: Copy>(lines: [T], offset: Size, limit: Size) -> List<T> {
   copy lines[min(offset, lines.size)..].first_items(limit)
 }
 
 // The oldest comes first. This fails with 404 if the viewer doesn't have one that's named.
-fn selected_ids(state: State, viewer: Viewer, selection: Selection) -> List<Text> {
-  if selection.sweep.is_empty() {
+fn selected_ids(state: State, viewer: Viewer, named: [Text]) -> List<Text> {
+  if named.is_empty() {
     return state.sweeps.all().under(viewer.designer()).map(row => copy row.key().1)
   }
 
-  for id in selection.sweep { _ = sweeps.find(state, viewer, id) }
-  Set.of(selection.sweep).keys().sorted()
+  for id in named { _ = sweeps.find(state, viewer, id) }
+  Set.of(named).keys().sorted()
 }
 
 fn line_for(sweep: Str, position: Int, run: Run) -> Line {
@@ -93,7 +105,7 @@ fn busy_collision_rate(counts: Counts) -> F64? {
   share(counts.collisions, counts.successes + counts.collisions)
 }
 
-fn share(part: Int, whole: Int) -> F64? {
+pub fn share(part: Int, whole: Int) -> F64? {
   if whole == 0 { none } else { F64(part) / F64(whole) }
 }
 

@@ -50,7 +50,9 @@ test "a sweep with a bad configuration is refused whole, and says why" with scen
 fn set_up_customer(name: Str) -> Customer {
   (owner, spare) = (sign_up(name), log_in(name))
   expect submit(owner, [small_config(1), small_config(2)]).status() == 202
-  form = "nodes=5&slots=8&windows=0-7&frames=100&seeds=1"
+
+  // A design has no name or id, so a long number of the customer's own shows whose it is.
+  form = "nodes=5&slots=8&windows=0-7+0-{987_654_300 + name.size}&frames=100&seeds=1"
   expect owner.post("/forms/sweeps", form, :form).status() == 303
   Customer { people: [owner], leavers: [(spare, spare.new_request("POST", "/logout", ""))] }
 }

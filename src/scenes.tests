@@ -47,3 +47,20 @@ pub fn fixed_config(backoff: Int, seed: Int) -> Config {
     seed,
   }
 }
+
+// One design of 100 frames, with each of these seeds.
+pub fn design(nodes: Int, slots: Int, window: (Int, Int), seeds: [Int]) -> List<Config> {
+  seeds.map(seed => Config {
+    nodes,
+    slots_per_frame: slots,
+    backoff_min: window.0,
+    backoff_max: window.1,
+    frames: 100,
+    seed,
+  })
+}
+
+// Four nodes, with two frame lengths, four windows and four seeds.
+pub fn eight_designs() -> List<Config> {
+  [4, 8].flat_map(slots => [0, 3, 4, 7].flat_map(high => design(4, slots, (0, high), [1, 2, 3, 4])))
+}

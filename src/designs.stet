@@ -1,0 +1,69 @@
+// Puts designs side by side, each over all of its seeds.
+import json { Json }
+import ./comparison { share }
+import ./state { Run }
+import ./tally { Tally }
+
+// One design. It has no counts or rates until a seed has finished, and no margin until two have.
+pub data Line {
+  nodes: Int,
+  slots_per_frame: Int,
+  backoff_min: Int,
+  backoff_max: Int,
+  frames: Int,
+  seeds: Int,
+  finished_seeds: Int,
+  successes: Int?,
+  collisions: Int?,
+  idle: Int?,
+  collision_rate: F64?,
+  busy_collision_rate: F64?,
+  success_rate: F64?,
+  margin: F64?,
+}
+
+pub Line is Json { writes_null = true }
+
+pub fn compare(runs: [Run]) -> List<Line> {
+  var tallies = tally.by_design(runs)
+  tallies.sort_with((a, b) => is_listed_before(a, b))
+  tallies.map(each => line_for(each))
+}
+
+// The fewest nodes come first, and then the highest success rate. Designs with none come last.
+fn is_listed_before(a: Tally, b: Tally) -> Bool {
+  if a.design.nodes != b.design.nodes { return a.design.nodes < b.design.nodes }
+  if (a.finished_seeds() == 0) != (b.finished_seeds() == 0) { return b.finished_seeds() == 0 }
+  ahead = lead(a, b)
+  if ahead != 0 { ahead > 0 } else { a.design < b.design }
+}
+
+// How far a's success rate is above b's, times the slots of both. This is exact, where the rates of
+// two long designs may round to the same float.
+fn lead(a: Tally, b: Tally) -> i128 {
+  i128(a.successes.sum) * b.slots() - i128(b.successes.sum) * a.slots()
+}
+
+fn line_for(found: Tally) -> Line {
+  has_counts = found.finished_seeds() > 0
+  Line {
+    nodes: found.design.nodes,
+    slots_per_frame: found.design.slots_per_frame,
+    backoff_min: found.design.backoff_min,
+    backoff_max: found.design.backoff_max,
+    frames: found.design.frames,
+    seeds: found.seeds,
+    finished_seeds: found.finished_seeds(),
+    successes: if has_counts { found.successes.sum } else { none },
+    collisions: if has_counts { found.collisions } else { none },
+    idle: if has_counts { found.idle } else { none },
+    collision_rate: share(found.collisions, found.slots()),
+    busy_collision_rate: busy_collision_rate(found),
+    success_rate: share(found.successes.sum, found.slots()),
+    margin: found.margin(),
+  }
+}
+
+fn busy_collision_rate(found: Tally) -> F64? {
+  share(found.collisions, found.successes.sum + found.collisions)
+}
