@@ -4,7 +4,10 @@ import ./comparison { share }
 import ./state { Run }
 import ./tally { Tally }
 
-// One design. It has no counts or rates until a seed has finished, and no margin until two have.
+pub type Verdict = best | close | behind
+
+// One design. It has no counts or rates until a seed has finished, and no margin or verdict until
+// two have.
 pub data Line {
   nodes: Int,
   slots_per_frame: Int,
@@ -20,6 +23,7 @@ pub data Line {
   busy_collision_rate: F64?,
   success_rate: F64?,
   margin: F64?,
+  verdict: Verdict?,
 }
 
 pub Line is Json { writes_null = true }
@@ -27,7 +31,36 @@ pub Line is Json { writes_null = true }
 pub fn compare(runs: [Run]) -> List<Line> {
   var tallies = tally.by_design(runs)
   tallies.sort_with((a, b) => is_listed_before(a, b))
-  tallies.map(each => line_for(each))
+  leaders = leaders_by_nodes(tallies)
+  tallies.map(each => line_for(each, verdict_on(each, leaders)))
+}
+
+// The best of some rivals. If several tie, it's the one with the widest margin, since a design
+// that's close to any of them is close to that one.
+data Leader { tally: Tally, margin: F64 }
+
+fn leaders_by_nodes(tallies: [Tally]) -> Map<Int, Leader> {
+  var leaders = Map<Int, Leader>()
+  for found in tallies {
+    margin = found.margin() else continue
+    if leaders.get(found.design.nodes) is some(leader) {
+      ahead = lead(found, leader.tally)
+      if ahead < 0 or (ahead == 0 and margin <= leader.margin) { continue }
+    }
+
+    leaders[found.design.nodes] = Leader { tally: found, margin }
+  }
+
+  leaders
+}
+
+fn verdict_on(found: Tally, leaders: Map<Int, Leader>) -> Verdict? {
+  margin = try found.margin()
+  leader = leaders.get(found.design.nodes) else panic("a design with a margin has a leader")
+  ahead = lead(leader.tally, found)
+  if ahead <= 0 { return :best }
+  gap = F64(ahead) / (F64(leader.tally.slots()) * F64(found.slots()))
+  if gap <= margin + leader.margin { :close } else { :behind }
 }
 
 // The fewest nodes come first, and then the highest success rate. Designs with none come last.
@@ -44,7 +77,7 @@ fn lead(a: Tally, b: Tally) -> i128 {
   i128(a.successes.sum) * b.slots() - i128(b.successes.sum) * a.slots()
 }
 
-fn line_for(found: Tally) -> Line {
+fn line_for(found: Tally, verdict: Verdict?) -> Line {
   has_counts = found.finished_seeds() > 0
   Line {
     nodes: found.design.nodes,
@@ -61,6 +94,7 @@ fn line_for(found: Tally) -> Line {
     busy_collision_rate: busy_collision_rate(found),
     success_rate: share(found.successes.sum, found.slots()),
     margin: found.margin(),
+    verdict,
   }
 }
 

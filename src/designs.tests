@@ -1,6 +1,8 @@
 import server/scenarios { TestClient, anonymous }
+import ./channel { Counts }
+import ./configuration { Config }
 import ./main
-import ./scenes { design, run_sweep, sign_up }
+import ./scenes { design, eight_designs, run_sweep, sign_up }
 
 data Listing is Json { total: Int, designs: List<Line> }
 
@@ -26,6 +28,7 @@ test "a design is reported over its seeds, each of which counts once" with scena
     expect rounded(first.collision_rate) == "0.07958"
     expect rounded(first.busy_collision_rate) == "0.19312"
     expect first.success_rate == 0.3325 and rounded(first.margin) == "0.04072"
+    expect first.verdict == :best
 
     b = run_sweep(ann, design(4, 8, (0, 7), [3, 3, 4]))
     both = only_design(ann)
@@ -65,4 +68,104 @@ test "the list of designs refuses what the list of runs does" with scenarios {
 
     expect listing(ann, "offset=9&limit=1000") == Listing { total: 1, designs: [] }
   })
+}
+
+// A design's settings, successes, success rate, margin and verdict.
+fn summary(line: Line) -> Text {
+  "{line.nodes}/{line.slots_per_frame}/{line.backoff_min}-{line.backoff_max}"
+    + " {json.encode(line.successes)} {rounded(line.success_rate)} {rounded(line.margin)}"
+    + " {line.verdict?.name else "null"}"
+}
+
+fn summaries(client: TestClient, query: Str = "") -> List<Text> {
+  listing(client, query).designs.map(line => summary(line))
+}
+
+const eight_summaries: List<Text> = [
+  "4/4/0-3 654 0.40875 0.04376 best",
+  "4/4/0-4 644 0.40250 0.02274 close",
+  "4/4/0-7 586 0.36625 0.00947 close",
+  "4/8/0-7 1067 0.33344 0.02151 behind",
+  "4/8/0-4 792 0.24750 0.01077 behind",
+  "4/8/0-3 654 0.20438 0.02188 behind",
+  "4/4/0-0 0 0.00000 0.00000 behind",
+  "4/8/0-0 0 0.00000 0.00000 behind",
+]
+
+test "designs are ranked and judged, whichever page or sweep they're in" with scenarios {
+  scenarios.run(main.main, () => {
+    ann = sign_up("ann")
+    a = run_sweep(ann, design(4, 8, (0, 7), [1, 2, 3]))
+    b = run_sweep(ann, design(4, 8, (0, 7), [3, 3, 4]))
+    _ = run_sweep(ann, eight_designs())
+    expect listing(ann).total == 8 and summaries(ann) == eight_summaries
+    expect listing(ann, "offset=1&limit=1").total == 8
+    expect summaries(ann, "offset=1&limit=1") == [eight_summaries[1]]
+
+    before = ann.get("/designs").body
+    for id in [a, b] { expect ann.delete("/sweeps/{id}").status() == 204 }
+    expect ann.get("/designs").body == before
+  })
+}
+
+fn lone_nodes() -> List<Config> {
+  design(1, 2, (1, 1), [1, 2]) + design(1, 2, (0, 0), [1, 2]) + design(1, 2, (200, 200), [1])
+}
+
+const lone_summaries: List<Text> = [
+  "1/2/0-0 200 0.50000 0.00000 best",
+  "1/2/1-1 200 0.50000 0.00000 best",
+  "1/2/200-200 0 0.00000 null null",
+]
+
+test "each number of nodes has its own best designs" with scenarios {
+  scenarios.run(main.main, () => {
+    ann = sign_up("ann")
+    _ = run_sweep(ann, eight_designs())
+    _ = run_sweep(ann, lone_nodes())
+    expect summaries(ann) == lone_summaries + eight_summaries
+    expect ann.get("/designs").json_at("designs.2")
+      == `{"nodes":1,"slots_per_frame":2,"backoff_min":200,"backoff_max":200,"frames":100,`
+        + `"seeds":1,"finished_seeds":1,"successes":0,"collisions":0,"idle":200,"collision_rate":0,`
+        + `"busy_collision_rate":null,"success_rate":0,"margin":null,"verdict":null}`
+  })
+}
+
+// Finished runs of one design, which have these successes and no collisions.
+fn runs_with(window: Int, frames: Int, successes: [Size]) -> List<Run> {
+  List.filled_by(successes.size, seed => Run {
+    config: Config {
+      nodes: 1,
+      slots_per_frame: 1,
+      backoff_min: window,
+      backoff_max: window,
+      frames,
+      seed,
+    },
+    counts: Counts { successes: successes[seed], idle: frames - successes[seed] },
+  })
+}
+
+fn verdicts(runs: [Run]) -> List<(Int, Verdict?)> {
+  compare(runs).map(line => (line.backoff_min, line.verdict))
+}
+
+test "a design with one seed is nobody's rival" {
+  runs = runs_with(0, 100, [10, 10]) + runs_with(1, 100, [90])
+  expect verdicts(runs) == [(1, none), (0, :best)]
+}
+
+test "a design is close if it's close to any of the best, and not if it's only close to another" {
+  (steady, loose) = each((0, 1), (1, 0))
+  best = runs_with(steady, 100, [50, 50]) + runs_with(loose, 100, [49, 51])
+  runs =
+    best + runs_with(2, 100, [35, 45]) + runs_with(3, 100, [38, 38]) + runs_with(4, 100, [37, 37])
+  expect verdicts(runs) == [(0, :best), (1, :best), (2, :close), (3, :close), (4, :behind)]
+}
+
+test "of two rates that round to the same float, only the higher is best" {
+  runs = runs_with(0, 999_999_997, [499_999_998, 499_999_998])
+    + runs_with(1, 999_999_999, [499_999_999, 499_999_999])
+  expect compare(runs)[0].success_rate == compare(runs)[1].success_rate
+  expect verdicts(runs) == [(1, :best), (0, :behind)]
 }
