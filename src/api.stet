@@ -5,10 +5,10 @@ import server/http { Accepted, Reply, Request, Response, SignedIn }
 import server/sheets
 import server/updates
 import server/verbs { Verbs }
-import ./access
+import ./access { Viewer }
 import ./comparison { Line, Selection }
-import ./designs
-import ./state { database, Sweep }
+import ./designs { Ceiling }
+import ./state { database, State, Sweep }
 import ./sweeps
 
 pub fn add_routes(edit router: http.Router<Text>) {
@@ -93,7 +93,13 @@ fn download_runs(caller: SignedIn<Text>, request: Request, selection: Selection)
   })
 }
 
-data DesignsWanted is http.Query { sweep: List<Text> = [] }
+data DesignsWanted { sweep: List<Text> = [], max_busy_collision_rate: Ceiling? }
+DesignsWanted is http.Query { null_is_none = false }  // An empty ceiling is refused.
+
+fn DesignsWanted.lines(self, state: State, viewer: Viewer) -> List<designs.Line> {
+  designs.compare(comparison.chosen_runs(state, viewer, @sweep), @max_busy_collision_rate)
+}
+
 data DesignsResponse is Json { total: Int, designs: List<designs.Line> }
 
 fn list_designs(
@@ -103,7 +109,7 @@ fn list_designs(
   page: PageWanted,
 ) -> DesignsResponse {
   database.read(request, state => {
-    lines = designs.compare(comparison.chosen_runs(state, access.viewer_for(caller), wanted.sweep))
+    lines = wanted.lines(state, access.viewer_for(caller))
     DesignsResponse {
       total: lines.size,
       designs: comparison.page_of(lines, page.offset, page.limit),

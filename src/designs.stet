@@ -28,11 +28,22 @@ pub data Line {
 
 pub Line is Json { writes_null = true }
 
-pub fn compare(runs: [Run]) -> List<Line> {
+// The highest busy collision rate that a designer will accept.
+pub type Ceiling = F64 where 0.0 <= it <= 1.0, "must be a number from 0 to 1"
+
+// A design that's above the ceiling is left out, and is nobody's rival.
+pub fn compare(runs: [Run], ceiling: Ceiling? = none) -> List<Line> {
   var tallies = tally.by_design(runs)
+  tallies.retain(each => is_within(each, ceiling))
   tallies.sort_with((a, b) => is_listed_before(a, b))
   leaders = leaders_by_nodes(tallies)
   tallies.map(each => line_for(each, verdict_on(each, leaders)))
+}
+
+// Both numbers are rounded to the nearest float, so 3 of 10 slots is exactly at a ceiling of 0.3.
+fn is_within(found: Tally, ceiling: Ceiling?) -> Bool {
+  (some(rate), some(highest)) = (busy_collision_rate(found), ceiling) else return true
+  rate <= highest
 }
 
 // The best of some rivals. If several tie, it's the one with the widest margin, since a design

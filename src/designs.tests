@@ -108,6 +108,27 @@ test "designs are ranked and judged, whichever page or sweep they're in" with sc
   })
 }
 
+test "a ceiling leaves designs out of the list, the total and the verdicts" with scenarios {
+  scenarios.run(main.main, () => {
+    ann = sign_up("ann")
+    _ = run_sweep(ann, eight_designs())
+    expect summaries(ann, "max_busy_collision_rate=0.3")
+      == ["4/4/0-7 586 0.36625 0.00947 best", "4/8/0-7 1067 0.33344 0.02151 behind"]
+    for (ceiling, total) in [("0.3", 2), ("1", 8), ("0.1", 0), ("3e-1", 2)] {
+      expect listing(ann, "max_busy_collision_rate={ceiling}").total == total
+    }
+
+    // A design's own rate, as it's reported, keeps it.
+    rate = ann.get("/designs").json_at("designs.2.busy_collision_rate")
+    expect listing(ann, "max_busy_collision_rate={rate}").total == 2
+
+    for ceiling in ["1.5", "-0.1", "NaN", "x", "inf", "1e999", "30%25", ""] {
+      reply = ann.get("/designs?max_busy_collision_rate={ceiling}")
+      expect reply.status() == 400 and reply.contains("max_busy_collision_rate")
+    }
+  })
+}
+
 fn lone_nodes() -> List<Config> {
   design(1, 2, (1, 1), [1, 2]) + design(1, 2, (0, 0), [1, 2]) + design(1, 2, (200, 200), [1])
 }
@@ -124,6 +145,7 @@ test "each number of nodes has its own best designs" with scenarios {
     _ = run_sweep(ann, eight_designs())
     _ = run_sweep(ann, lone_nodes())
     expect summaries(ann) == lone_summaries + eight_summaries
+    expect summaries(ann, "max_busy_collision_rate=0") == lone_summaries
     expect ann.get("/designs").json_at("designs.2")
       == `{"nodes":1,"slots_per_frame":2,"backoff_min":200,"backoff_max":200,"frames":100,`
         + `"seeds":1,"finished_seeds":1,"successes":0,"collisions":0,"idle":200,"collision_rate":0,`
