@@ -20,6 +20,7 @@ pub fn add_routes(edit router: http.Router<Text>) {
   router.read("GET /runs", list_runs)
   router.read("GET /runs.csv", download_runs)
   router.read("GET /designs", list_designs)
+  router.read("GET /designs.csv", download_designs)
   router.stream("GET /updates", watch)
 }
 
@@ -80,17 +81,21 @@ fn list_runs(
   })
 }
 
-// No cell holds text that a person wrote, so none needs guarding from a spreadsheet.
 fn download_runs(caller: SignedIn<Text>, request: Request, selection: Selection) -> Response {
   database.read(request, state => {
-    var sheet = csv.Writer.for_programs(',')
-    sheet.write_header<Line>()
-    for line in comparison.compare(state, access.viewer_for(caller), selection) {
-      sheet.write_record(line) catch e { panic("a line always fits its header: {e}") }
-    }
-
-    sheets.download("runs.csv", sheet)
+    csv_file("runs.csv", comparison.compare(state, access.viewer_for(caller), selection))
   })
+}
+
+// No cell holds text that a person wrote, so none needs guarding from a spreadsheet.
+fn csv_file<T: csv.Csv>(name: Str, lines: [T]) -> Response {
+  var sheet = csv.Writer.for_programs(',')
+  sheet.write_header<T>()
+  for line in lines {
+    sheet.write_record(line) catch e { panic("a line always fits its header: {e}") }
+  }
+
+  sheets.download(name, sheet)
 }
 
 data DesignsWanted { sweep: List<Text> = [], max_busy_collision_rate: Ceiling? }
@@ -114,6 +119,12 @@ fn list_designs(
       total: lines.size,
       designs: comparison.page_of(lines, page.offset, page.limit),
     }
+  })
+}
+
+fn download_designs(caller: SignedIn<Text>, request: Request, wanted: DesignsWanted) -> Response {
+  database.read(request, state => {
+    csv_file("designs.csv", wanted.lines(state, access.viewer_for(caller)))
   })
 }
 

@@ -1,4 +1,5 @@
 // Puts designs side by side, each over all of its seeds.
+import csv
 import json { Json }
 import ./comparison { share }
 import ./state { Run }
@@ -27,6 +28,7 @@ pub data Line {
 }
 
 pub Line is Json { writes_null = true }
+pub Line is csv.Csv
 
 // The highest busy collision rate that a designer will accept.
 pub type Ceiling = F64 where 0.0 <= it <= 1.0, "must be a number from 0 to 1"

@@ -1,8 +1,9 @@
-import server/scenarios { TestClient, anonymous }
+import server/scenarios { TestClient, anonymous, wait }
 import ./channel { Counts }
 import ./configuration { Config }
 import ./main
-import ./scenes { design, eight_designs, run_sweep, sign_up }
+import ./scenes { design, eight_designs, run_sweep, sign_up, submit }
+import ./slow_server
 
 data Listing is Json { total: Int, designs: List<Line> }
 
@@ -150,6 +151,50 @@ test "each number of nodes has its own best designs" with scenarios {
       == `{"nodes":1,"slots_per_frame":2,"backoff_min":200,"backoff_max":200,"frames":100,`
         + `"seeds":1,"finished_seeds":1,"successes":0,"collisions":0,"idle":200,"collision_rate":0,`
         + `"busy_collision_rate":null,"success_rate":0,"margin":null,"verdict":null}`
+  })
+}
+
+const csv_header = "nodes,slots_per_frame,backoff_min,backoff_max,frames,seeds,finished_seeds,"
+  + "successes,collisions,idle,collision_rate,busy_collision_rate,success_rate,margin,verdict\r\n"
+
+test "the CSV file has what the list has, with no paging" with scenarios {
+  scenarios.run(main.main, () => {
+    ann = sign_up("ann")
+    c = run_sweep(ann, eight_designs())
+    expect ann.get("/designs.csv?max_busy_collision_rate=0.1").body == csv_header
+
+    _ = run_sweep(ann, lone_nodes())
+    for query in ["", "sweep={c}", "max_busy_collision_rate=0.3"] {
+      reply = ann.get("/designs.csv?{query}&offset=1&limit=1")
+      expect reply.header("content-disposition").contains("designs.csv")
+      expect reply.body.starts_with("{csv_header}")
+      expect csv.decode<Line>(reply.body, ',') == listing(ann, query).designs
+    }
+
+    expect ann.get("/designs.csv").body.lines()[1] == "1,2,0,0,100,2,2,200,0,200,0,0,0.5,0,best"
+    expect ann.get("/designs.csv?max_busy_collision_rate=1.5").status() == 400
+    expect sign_up("bob").get("/designs.csv?sweep={c}").status() == 404
+    expect anonymous().get("/designs.csv").status() == 401
+  })
+}
+
+test "a design with no finished seed has no counts, comes last and passes any ceiling"
+    with scenarios {
+  scenarios.run(slow_server.main, () => {
+    ann = sign_up("ann")
+    for configs in [eight_designs(), lone_nodes()] { _ = submit(ann, configs) }
+    wait(1m)
+    endless = Config { ..design(4, 4, (0, 3), [1])[0], frames: 1_000_000_000 }
+    e = submit(ann, [endless]).text_at("id")
+    wait(1s)
+
+    unfinished = "4/4/0-3 null null null null"
+    expect listing(ann).total == 12 and summaries(ann)[11] == unfinished
+    expect ann.get("/designs.csv").body.ends_with("\r\n4,4,0,3,1000000000,1,0,,,,,,,,\r\n")
+    expect summaries(ann, "max_busy_collision_rate=0") == lone_summaries + [unfinished]
+
+    expect ann.delete("/sweeps/{e}").status() == 204
+    expect listing(ann).total == 11
   })
 }
 
