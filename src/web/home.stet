@@ -3,13 +3,13 @@ import error
 import server/http { Anyone, IfSignedIn, Request, Response, SignedIn }
 import server/verbs { Verbs }
 import ../access
-import ../comparison { Selection }
 import ../state { database }
 import ../sweeps
 import ./grid { Grid }
 import ./layout
 import ./results
 import ./sign_in
+import ./view { View }
 
 const style: Literal = embed "style.css"
 const script: Literal = embed "live.js"
@@ -39,20 +39,16 @@ pub fn error_page(failure: error.Error) -> Response {
 
 data Position is http.Query { offset: Size = 0 }
 
-fn show(
-  visitor: IfSignedIn<Text>,
-  request: Request,
-  selection: Selection,
-  position: Position,
-) -> Response {
+fn show(visitor: IfSignedIn<Text>, request: Request, view: View, position: Position) -> Response {
   caller = visitor.caller else return sign_in.form()
   content = database.read(request, state => {
-    results.render(state, access.viewer_on_public_route(caller), selection, position.offset)
+    results.render(state, access.viewer_on_public_route(caller), view, position.offset)
   })
 
   layout.respond(200, none, sign_in.sign_out_button(), """
     {grid.example.form()}
-    <a id="address" href="{results.address("/", selection, position.offset)}" hidden></a>
+    {view.controls()}
+    <a id="address" href="{view.address(position.offset)}" hidden></a>
     <section id="results">{content}</section>
     <script type="module" src="/live.js"></script>
     """)

@@ -1,7 +1,9 @@
 import server/scenarios { Reply, anonymous, becomes_true, set_disk_fault, wait }
 import ../configuration { Config }
 import ../main
-import ../scenes { finished_runs, fixed_config, run_sweep, sign_up, small_config, start_sweep }
+import ../scenes {
+  design, eight_designs, finished_runs, fixed_config, run_sweep, sign_up, small_config, start_sweep,
+}
 import ../slow_server
 
 with scenarios
@@ -101,7 +103,7 @@ fn without_tags(source: Str) -> Text {
 // The rows of the table that has this title, each as a map from a heading to the text under it.
 fn table_in(page: Str, title: Str) -> List<Map<Text, Text>> {
   rest = page.cut_text("<h2>{title}</h2>").1 else panic("the page has no {title}")
-  rows = rest.cut_text("</table>").0.split_text("<tr>").list()
+  rows = rest.cut_text("</table>").0.split_text("<tr").list()
   headings = cells_in(rows[1], "<th>")
   rows[2..].map(row => {
     cells = cells_in(row, "<td>")
@@ -332,5 +334,78 @@ test "whatever refuses a request, a browser gets a page to go on from, and a pro
         expect not reply.text_at("error").is_empty()
       }
     }
+  })
+}
+
+// The address of the first link that has this label.
+fn link_in(page: Reply, label: Str) -> Text {
+  links = page.body.replace("'", "\"").split_text("<a ").map(link => copy link.cut_text("</a>").0)
+  link = links[1..].first_where(each => without_tags("<{each}") == label)
+    else panic("no link says {label}")
+  attribute_in(link, "href")
+}
+
+fn attribute_in(source: Str, name: Str) -> Text {
+  rest = source.cut_text("{name}=\"").1 else panic("there's no {name}")
+  rest.cut('"').0.replace("&amp;", "&")
+}
+
+fn column_in(page: Reply, title: Str, heading: Str) -> Text {
+  table_in(page.body, title).map(row => row[heading]).join(", ")
+}
+
+test "each of a design's numbers is under its own heading, and only the best stands out" {
+  scenarios.run(main.main, () => {
+    ann = sign_up("ann")
+    _ = run_sweep(ann, eight_designs() + design(5, 2, (200, 200), [1]))
+
+    page = ann.get(link_in(ann.get("/"), "Designs"))
+    expect table_in(page.body, "Designs")[3] == Map<Text, Text>.of_pairs([
+      ("Nodes", "4"),
+      ("Slots per frame", "8"),
+      ("Backoff", "0–7"),
+      ("Frames", "100"),
+      ("Finished seeds", "4 of 4"),
+      ("Success rate", "33.34%"),
+      ("Margin", "±2.15%"),
+      ("Collision rate, of all slots", "7.97%"),
+      ("Of busy slots", "19.29%"),
+      ("Verdict", "Behind"),
+    ])
+    expect column_in(page, "Designs", "Verdict")
+      == "Best, Close, Close, Behind, Behind, Behind, Behind, Behind, Too few seeds"
+    expect column_in(page, "Designs", "Margin").ends_with("±0.00%, –")
+    expect column_in(page, "Designs", "Of busy slots").ends_with("100.00%, Nothing sent")
+    expect page.body.count(`<tr class="best">`) == 1
+    expect page.body.contains("<tr class=\"best\"><td>4<td>4\n  <td>0–3")
+    expect page.contains("could be luck")
+  })
+}
+
+test "a design's row says how many of its seeds have finished" {
+  scenarios.run(main.main, () => {
+    ann = sign_up("ann")
+    _ = run_sweep(ann, design(4, 8, (0, 7), [1, 2]))
+    set_disk_fault(:slow(1s))
+    _ = scenes.submit(ann, design(4, 8, (0, 7), [2, 3]) + design(4, 4, (0, 7), [1]))
+
+    page = ann.get("/?view=designs").body
+    expect page.contains("<td>2 of 3<td>32.38%")
+    expect page.contains("<td>0 of 1<td colspan='5'>Not finished yet")
+  })
+}
+
+test "switching between runs and designs keeps the chosen sweeps" {
+  scenarios.run(main.main, () => {
+    ann = sign_up("ann")
+    expect ann.get("/?view=designs").contains("You have no runs yet.")
+    ids = List.filled_by(3, at => run_sweep(ann, design(at + 1, 8, (0, 7), [1, 2])))
+
+    chosen = "sweep={ids[0]}&sweep={ids[2]}"
+    page = ann.get(link_in(ann.get("/?{chosen}"), "Designs"))
+    expect column_in(page, "Designs", "Nodes") == "1, 3"
+    expect ann.get(link_in(page, "Download CSV")).body == ann.get("/designs.csv?{chosen}").body
+    expect column_in(ann.get(link_in(page, "Runs")), "Runs", "Nodes") == "3, 3, 1, 1"
+    expect sign_up("bob").get(link_in(page, "Designs")).status() == 404
   })
 }

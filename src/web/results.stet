@@ -1,78 +1,104 @@
-// The part of the comparison page that shows a designer's sweeps and runs.
+// The part of the comparison page that shows a designer's sweeps, and their runs or designs.
 //
 // After a refresh, live.js finds the designer's place again by its id. So each link, button and
 // table has one, which says what it does and for which sweep or run, and never where it's shown.
 import markup
 import time
 import ../access { Viewer }
-import ../comparison { Line, Order, Selection }
+import ../comparison { Line, Order }
+import ../designs { Verdict }
 import ../state { State, Sweep }
 import ../sweeps
+import ./view { View }
 
-const runs_per_page = 200
+const rows_per_page = 200
 const recent_sweeps = 10
 
-pub fn render(state: State, viewer: Viewer, selection: Selection, offset: Size) -> Html {
-  lines = comparison.compare(state, viewer, selection)
-  if lines.is_empty() { return "<p>You have no runs yet.</p>" }
+pub fn render(state: State, viewer: Viewer, view: View, offset: Size) -> Html {
+  compared = match view.kind {
+    :runs => run_table(comparison.compare(state, viewer, view.selection()), view, offset)
+    :designs => {
+      design_table(designs.compare(comparison.chosen_runs(state, viewer, view.sweep)), view, offset)
+    }
+  }
 
-  sweep_rows = listed_sweeps(state, viewer, selection)
-    .map(id => sweep_row(id, sweeps.find(state, viewer, id), selection))
-  run_rows = comparison.page_of(lines, offset, runs_per_page).map(line => run_row(line))
-  everything = address("/", Selection { order: selection.order })
+  sweep_rows = listed_sweeps(state, viewer, view)
+    .map(id => sweep_row(id, sweeps.find(state, viewer, id), view))
+  if sweep_rows.is_empty() { return "<p>You have no runs yet.</p>" }
+
   """
     <h2>Recent sweeps</h2>
     <div class="scroll" id="sweeps"><table>
       <tr><th>Sweep<th>Submitted<th>Finished runs<th><th></tr>
       {sweep_rows}
     </table></div>
-    <h2>Runs</h2>
-    <nav>
-      <a id="all-sweeps" href="{everything}" aria-current="{selection.sweep.is_empty()}">All sweeps</a>
-      {Order.all.map(order => order_link(order, selection))}
-      <a id="download" href="{address("/runs.csv", selection)}">Download CSV</a>
-    </nav>
-    <div class="scroll" id="runs"><table>
-      <tr><th>Sweep<th>Nodes<th>Slots per frame<th>Backoff<th>Frames<th>Seed<th>Successes
-        <th>Collisions<th>Idle<th>Collision rate, of all slots<th>Of busy slots</tr>
-      {run_rows}
-    </table></div>
-    {pager(lines.size, selection, offset)}
+    <h2>{view.kind.title}</h2>
+    {compared}
     """
 }
 
-// The address that shows these runs.
-pub fn address(path: Str, selection: Selection, offset: Int = 0) -> Text {
-  var text = "{path}?order={selection.order.name}"
-  for id in selection.sweep { text.add("&sweep={id.percent_encode()}") }
-  if offset > 0 { text.add("&offset={offset}") }
-  text
+fn run_table(lines: [Line], view: View, offset: Size) -> Html {
+  """
+    {table_links(view, Order.all.map(order => order_link(order, view)))}
+    <div class="scroll" id="runs"><table>
+      <tr><th>Sweep<th>Nodes<th>Slots per frame<th>Backoff<th>Frames<th>Seed<th>Successes
+        <th>Collisions<th>Idle<th>Collision rate, of all slots<th>Of busy slots</tr>
+      {comparison.page_of(lines, offset, rows_per_page).map(line => run_row(line, view))}
+    </table></div>
+    {pager(lines.size, view, offset)}
+    """
+}
+
+fn design_table(lines: [designs.Line], view: View, offset: Size) -> Html {
+  """
+    {table_links(view, [])}
+    <p>Among designs with the same number of nodes and at least two finished seeds, the
+      <b>best</b> has the highest success rate, one that's <b>close</b> is within the two designs'
+      95% margins of it, so the gap could be luck, and the rest are <b>behind</b>.</p>
+    <div class="scroll" id="designs"><table>
+      <tr><th>Nodes<th>Slots per frame<th>Backoff<th>Frames<th>Finished seeds<th>Success rate
+        <th>Margin<th>Collision rate, of all slots<th>Of busy slots<th>Verdict</tr>
+      {comparison.page_of(lines, offset, rows_per_page).map(line => design_row(line))}
+    </table></div>
+    {pager(lines.size, view, offset)}
+    """
+}
+
+fn table_links(view: View, orders: List<Html>) -> Html {
+  everything = View { ..view, sweep: [] }.address()
+  """
+    <nav>
+      <a id="all-sweeps" href="{everything}" aria-current="{view.sweep.is_empty()}">All sweeps</a>
+      {orders}
+      <a id="download" href="{view.csv_address()}">Download CSV</a>
+    </nav>
+    """
 }
 
 // The newest few, and then any older ones that are being compared.
-fn listed_sweeps(state: State, viewer: Viewer, selection: Selection) -> List<Text> {
+fn listed_sweeps(state: State, viewer: Viewer, view: View) -> List<Text> {
   newest = state.sweeps.all().under(viewer.designer()).reversed().limit(recent_sweeps)
   var ids = Set.of(newest.map(row => copy row.key().1))
-  ids.extend(selection.sweep)
+  ids.extend(view.sweep)
   ids.keys()
 }
 
 // Sweeps' ids begin with the time, so their ends are what tells them apart.
-fn sweep_link(link_id: Str, sweep: Str) -> Html {
-  "<a id='{link_id}' href='/?sweep={sweep}'><code>{sweep.last_bytes(6)}</code></a>"
+fn sweep_link(link_id: Str, sweep: Str, view: View) -> Html {
+  "<a id='{link_id}' href='{view.address_of(sweep)}'><code>{sweep.last_bytes(6)}</code></a>"
 }
 
-fn sweep_row(id: Text, sweep: Sweep, selection: Selection) -> Html {
-  (label, chosen) = if selection.sweep.has(id) {
-    ("Remove from comparison", selection.sweep.filter(other => other != id))
+fn sweep_row(id: Text, sweep: Sweep, view: View) -> Html {
+  (label, chosen) = if view.sweep.has(id) {
+    ("Remove from comparison", view.sweep.filter(other => other != id))
   } else {
-    ("Add to comparison", selection.sweep + [id])
+    ("Add to comparison", view.sweep + [id])
   }
 
   """
-    <tr><td>{sweep_link("sweep-{id}", id)}<td>{time.format(sweep.submitted_at)}
+    <tr><td>{sweep_link("sweep-{id}", id, view)}<td>{time.format(sweep.submitted_at)}
       <td>{sweep.finished} of {sweep.runs} <progress value="{sweep.finished}" max="{sweep.runs}"></progress>
-      <td><a id="compare-{id}" href="{address("/", Selection { ..selection, sweep: chosen })}">{label}</a>
+      <td><a id="compare-{id}" href="{View { ..view, sweep: chosen }.address()}">{label}</a>
       <td><form class="delete" method="post" action="/forms/sweeps/{id}/delete"><button id="delete-{id}">Delete</button></form></tr>
     """
 }
@@ -83,13 +109,13 @@ table order_label(order: Order) -> Str {
   :busy_collision_rate => "Lowest rate of busy slots"
 }
 
-fn order_link(order: Order, selection: Selection) -> Html {
-  target = address("/", Selection { ..selection, order })
-  is_current = order == selection.order
+fn order_link(order: Order, view: View) -> Html {
+  target = View { ..view, order }.address()
+  is_current = order == view.order
   "<a href='{target}' id='order-{order.name}' aria-current='{is_current}'>{order_label(order)}</a>"
 }
 
-fn run_row(line: Line) -> Html {
+fn run_row(line: Line, view: View) -> Html {
   outcome: Html = if (line.successes, line.collisions, line.idle)
       is (some(successes), some(collisions), some(idle)) {
     """
@@ -101,10 +127,35 @@ fn run_row(line: Line) -> Html {
   }
 
   """
-    <tr><td>{sweep_link("run-{line.sweep}-{line.position}", line.sweep)}
+    <tr><td>{sweep_link("run-{line.sweep}-{line.position}", line.sweep, view)}
       <td>{line.nodes}<td>{line.slots_per_frame}
       <td>{line.backoff_min}–{line.backoff_max}<td>{line.frames.with_commas()}<td>{line.seed}
       {outcome}</tr>
+    """
+}
+
+table verdict_label(verdict: Verdict?) -> Str {
+  some(:best)   => "Best"
+  some(:close)  => "Close"
+  some(:behind) => "Behind"
+  none          => "Too few seeds"
+}
+
+fn design_row(line: designs.Line) -> Html {
+  margin: Text = line.margin.map(share => "±{percent(share)}") else "–"
+  outcome: Html = if line.finished_seeds > 0 {
+    """
+      <td>{rate_bar(line.success_rate)}<td>{margin}<td>{rate_bar(line.collision_rate)}
+      <td>{rate_bar(line.busy_collision_rate)}<td>{verdict_label(line.verdict)}
+      """
+  } else {
+    "<td colspan='5'>Not finished yet"
+  }
+
+  """
+    <tr class="{line.verdict?.name else ""}"><td>{line.nodes}<td>{line.slots_per_frame}
+      <td>{line.backoff_min}–{line.backoff_max}<td>{line.frames.with_commas()}
+      <td>{line.finished_seeds} of {line.seeds}{outcome}</tr>
     """
 }
 
@@ -120,20 +171,20 @@ fn percent(share: F64) -> Text {
 
 expect percent(0.0) == "0.00%" and percent(0.000001) == "<0.01%" and percent(0.25) == "25.00%"
 
-fn pager(total: Size, selection: Selection, offset: Size) -> Html {
-  end = min(offset + runs_per_page, total)
+fn pager(total: Size, view: View, offset: Size) -> Html {
+  end = min(offset + rows_per_page, total)
   var parts = List<Html>()
   if offset < end {
-    parts.push("<span>Runs {offset + 1} to {end} of {total}</span>")
+    parts.push("<span>{view.kind.title} {offset + 1} to {end} of {total}</span>")
   }
 
   if offset > 0 {
-    earlier = max(min(offset, total) - runs_per_page, 0)
-    parts.push("<a id='previous' href='{address("/", selection, earlier)}'>Previous</a>")
+    earlier = max(min(offset, total) - rows_per_page, 0)
+    parts.push("<a id='previous' href='{view.address(earlier)}'>Previous</a>")
   }
 
   if end < total {
-    parts.push("<a id='next' href='{address("/", selection, end)}'>Next</a>")
+    parts.push("<a id='next' href='{view.address(end)}'>Next</a>")
   }
 
   "<nav>{parts}</nav>"

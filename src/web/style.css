@@ -14,6 +14,8 @@ table { border-collapse: collapse; font-variant-numeric: tabular-nums; }
 th, td { border-bottom: 1px solid #8884; padding: 0.3rem 0.7rem; text-align: right; }
 td { white-space: nowrap; }
 th:first-child, td:first-child { text-align: left; }
+tr.best { font-weight: bold; background: #2a53; }
 meter { width: 4rem; margin-left: 0.5rem; }
 nav { display: flex; flex-wrap: wrap; gap: 1rem; margin: 0.75rem 0; }
+.views { font-size: 1.1rem; margin-top: 1.75rem; padding-bottom: 0.5rem; border-bottom: 1px solid #8884; }
 a[aria-current="true"] { color: inherit; font-weight: bold; text-decoration: none; }
