@@ -1,5 +1,6 @@
 // The comparison page.
 import error
+import markup
 import server/http { Anyone, IfSignedIn, Request, Response, SignedIn }
 import server/verbs { Verbs }
 import ../access
@@ -41,8 +42,9 @@ data Position is http.Query { offset: Size = 0 }
 
 fn show(visitor: IfSignedIn<Text>, request: Request, view: View, position: Position) -> Response {
   caller = visitor.caller else return sign_in.form()
+  ceiling = view.ceiling_rate() catch e { return refusal(e, view.controls()) }
   content = database.read(request, state => {
-    results.render(state, access.viewer_on_public_route(caller), view, position.offset)
+    results.render(state, access.viewer_on_public_route(caller), view, ceiling, position.offset)
   })
 
   layout.respond(200, none, sign_in.sign_out_button(), """
@@ -54,7 +56,6 @@ fn show(visitor: IfSignedIn<Text>, request: Request, view: View, position: Posit
     """)
 }
 
-// A form that's refused comes back as it was typed.
 fn submit(caller: SignedIn<Text>, request: Request, typed: Grid) -> Response {
   {
     configs = typed.configs()
@@ -63,9 +64,14 @@ fn submit(caller: SignedIn<Text>, request: Request, typed: Grid) -> Response {
       http.redirect("/")
     })
   } catch e {
-    layout.respond(e.status, e.public_message(), sign_in.sign_out_button(), typed.form())
-      .with_failure(e)
+    refusal(e, typed.form())
   }
+}
+
+// A form that's refused comes back as it was typed.
+fn refusal(failure: error.Error, form: Html) -> Response {
+  layout.respond(failure.status, failure.public_message(), sign_in.sign_out_button(), form)
+    .with_failure(failure)
 }
 
 fn delete(caller: SignedIn<Text>, request: Request, id: Str) -> Response {

@@ -409,3 +409,86 @@ test "switching between runs and designs keeps the chosen sweeps" {
     expect sign_up("bob").get(link_in(page, "Designs")).status() == 404
   })
 }
+
+// The address that a browser asks for when this is typed in the page's field for the ceiling.
+fn with_ceiling(page: Reply, typed: Str) -> Text {
+  source = page.body.replace("'", "\"")
+  form = source.cut_text(`method="get"`).1 else panic("the page has no field for a ceiling")
+  fields = form.cut_text("</form>").0.split_text("<input").list()[1..].map(input => {
+    is_hidden = input.contains(`type="hidden"`)
+    value: Text = if is_hidden { attribute_in(input, "value") } else { typed }
+    "{attribute_in(input, "name")}={value.percent_encode()}"
+  })
+
+  "{attribute_in(form, "action")}?{fields.join("&")}"
+}
+
+test "a ceiling that's set on the page narrows its designs and its file" {
+  scenarios.run(main.main, () => {
+    ann = sign_up("ann")
+    c = run_sweep(ann, eight_designs())
+    _ = run_sweep(ann, design(1, 2, (0, 0), [1, 2]))
+    chosen = ann.get(link_in(ann.get("/"), c.last_bytes(6)))
+    page = ann.get(with_ceiling(ann.get(link_in(chosen, "Designs")), "30"))
+
+    rows = table_in(page.body, "Designs")
+    expect rows.map(row => "{row["Slots per frame"]} {row["Backoff"]} {row["Verdict"]}")
+      == ["4 0–7 Best", "8 0–7 Behind"]
+    expect rows[0]["Finished seeds"] == "4 of 4"
+    expect rows[0]["Of busy slots"] == "27.74%" and rows[0]["Margin"] == "±0.95%"
+    expect page.contains(`name="ceiling" value="30"`)
+
+    file = ann.get(link_in(page, "Download CSV")).body
+    expect file.lines().size == 3
+    expect file == ann.get("/designs.csv?sweep={c}&max_busy_collision_rate=0.3").body
+
+    for blank in ["", " "] {
+      expect ann.get(with_ceiling(page, blank)).contains("Designs 1 to 8 of 8")
+    }
+
+    for low in ["10", "0", "-0", "0.0000001"] {
+      nothing = ann.get(with_ceiling(page, low))
+      expect nothing.contains("Every design is above the ceiling.")
+      expect column_in(nothing, "Recent sweeps", "Finished runs") == "2 of 2, 32 of 32"
+      expect ann.get(link_in(nothing, "Download CSV")).body == "{file.lines()[0]}\r\n"
+    }
+  })
+}
+
+test "a bad ceiling comes back as it was typed, and can be mended" {
+  scenarios.run(main.main, () => {
+    ann = sign_up("ann")
+    c = run_sweep(ann, eight_designs())
+    _ = run_sweep(ann, design(1, 2, (0, 0), [1, 2]))
+    for (typed, shown) in [("101", "101"), ("-1", "-1"), ("NaN", "NaN"), ("<x>", "&lt;x&gt;")] {
+      refused = ann.get(with_ceiling(ann.get("/?view=designs&sweep={c}"), typed))
+      expect refused.status() == 400 and refused.contains("must be a percentage from 0 to 100")
+      expect refused.body.contains("name=\"ceiling\" value=\"{shown}\"")
+      expect ann.get(with_ceiling(refused, "30")).contains("Designs 1 to 2 of 2")
+    }
+  })
+}
+
+test "paging and choosing sweeps keep the designs view and its ceiling" {
+  scenarios.run(main.main, () => {
+    ann = sign_up("ann")
+    many = run_sweep(ann, List.filled_by(201, high => design(1, 2, (0, high), [1])[0]))
+    few = run_sweep(ann, eight_designs())
+
+    first = ann.get(with_ceiling(ann.get("/?view=designs"), " 30 %"))
+    expect first.contains("Designs 1 to 200 of 203") and table_in(first.body, "Designs").size == 200
+    last = ann.get(link_in(first, "Next"))
+    expect last.contains("Designs 201 to 203 of 203")
+    expect column_in(last, "Designs", "Verdict") == "Too few seeds, Best, Behind"
+    expect ann.get(link_in(last, "Previous")).body == first.body
+
+    alone = ann.get(link_in(last, few.last_bytes(6)))
+    expect alone.contains("Designs 1 to 2 of 2")
+    expect ann.get(link_in(alone, "All sweeps")).body == first.body
+    both = ann.get(link_in(alone, "Add to comparison"))
+    expect both.contains("Designs 1 to 200 of 203")
+    rest = ann.get(link_in(both, "Remove from comparison"))
+    expect rest.contains("Designs 1 to 200 of 201")
+    expect link_in(rest, "Download CSV") == "/designs.csv?max_busy_collision_rate=0.3&sweep={many}"
+  })
+}

@@ -6,7 +6,7 @@ import markup
 import time
 import ../access { Viewer }
 import ../comparison { Line, Order }
-import ../designs { Verdict }
+import ../designs { Ceiling, Verdict }
 import ../state { State, Sweep }
 import ../sweeps
 import ./view { View }
@@ -14,11 +14,12 @@ import ./view { View }
 const rows_per_page = 200
 const recent_sweeps = 10
 
-pub fn render(state: State, viewer: Viewer, view: View, offset: Size) -> Html {
+pub fn render(state: State, viewer: Viewer, view: View, ceiling: Ceiling?, offset: Size) -> Html {
   compared = match view.kind {
     :runs => run_table(comparison.compare(state, viewer, view.selection()), view, offset)
     :designs => {
-      design_table(designs.compare(comparison.chosen_runs(state, viewer, view.sweep)), view, offset)
+      lines = designs.compare(comparison.chosen_runs(state, viewer, view.sweep), ceiling)
+      design_table(lines, view, ceiling, offset)
     }
   }
 
@@ -39,7 +40,7 @@ pub fn render(state: State, viewer: Viewer, view: View, offset: Size) -> Html {
 
 fn run_table(lines: [Line], view: View, offset: Size) -> Html {
   """
-    {table_links(view, Order.all.map(order => order_link(order, view)))}
+    {table_links(view, none, Order.all.map(order => order_link(order, view)))}
     <div class="scroll" id="runs"><table>
       <tr><th>Sweep<th>Nodes<th>Slots per frame<th>Backoff<th>Frames<th>Seed<th>Successes
         <th>Collisions<th>Idle<th>Collision rate, of all slots<th>Of busy slots</tr>
@@ -49,9 +50,12 @@ fn run_table(lines: [Line], view: View, offset: Size) -> Html {
     """
 }
 
-fn design_table(lines: [designs.Line], view: View, offset: Size) -> Html {
+fn design_table(lines: [designs.Line], view: View, ceiling: Ceiling?, offset: Size) -> Html {
+  links = table_links(view, ceiling, [])
+  if lines.is_empty() { return "{links}<p>Every design is above the ceiling.</p>" }
+
   """
-    {table_links(view, [])}
+    {links}
     <p>Among designs with the same number of nodes and at least two finished seeds, the
       <b>best</b> has the highest success rate, one that's <b>close</b> is within the two designs'
       95% margins of it, so the gap could be luck, and the rest are <b>behind</b>.</p>
@@ -64,13 +68,13 @@ fn design_table(lines: [designs.Line], view: View, offset: Size) -> Html {
     """
 }
 
-fn table_links(view: View, orders: List<Html>) -> Html {
+fn table_links(view: View, ceiling: Ceiling?, orders: List<Html>) -> Html {
   everything = View { ..view, sweep: [] }.address()
   """
     <nav>
       <a id="all-sweeps" href="{everything}" aria-current="{view.sweep.is_empty()}">All sweeps</a>
       {orders}
-      <a id="download" href="{view.csv_address()}">Download CSV</a>
+      <a id="download" href="{view.csv_address(ceiling)}">Download CSV</a>
     </nav>
     """
 }

@@ -1,32 +1,60 @@
 // What the comparison page shows, all of which is in its address.
+import error
 import markup
 import server/http
 import ../comparison { Order, Selection }
+import ../designs { Ceiling }
 
 pub table Kind | title: Str {
   runs         | "Runs"
   designs      | "Designs"
 }
 
-// Only runs have a choice of `order`.
-pub data View { kind: Kind = :runs, sweep: List<Text> = [], order: Order = :newest }
+// `order` is only for runs. `ceiling` is only for designs, and is a percentage as it was typed.
+pub data View {
+  kind: Kind = :runs,
+  sweep: List<Text> = [],
+  order: Order = :newest,
+  ceiling: Text = "",
+}
+
 pub View is http.Query { kind as "view" }
 
 pub fn View.selection(self) -> Selection { Selection { sweep: @sweep, order: @order } }
 
+// Fails with a 400 that says what to type.
+pub fn View.ceiling_rate(self) -> Ceiling? {
+  if @kind is :runs or @ceiling.is_blank() { return none }
+  rate = read_percentage(@ceiling) else fail error.bad_request(
+    "The ceiling must be a percentage from 0 to 100, or blank for none."
+  )
+
+  rate
+}
+
+// This moves the decimal point before the number is rounded. Dividing by 100 would round it twice,
+// and could leave out a design that's exactly at the ceiling.
+fn read_percentage(typed: Str) -> Ceiling? {
+  number = typed.trim().trim_suffix("%").trim().lower_ascii()
+  (digits, exponent) = number.cut('e')
+  power = try (try (exponent else "0").to_int()).checked_sub(2)
+  Ceiling.of(try "{digits}e{power}".to_float())
+}
+
 pub fn View.address(self, offset: Int = 0) -> Text {
   start = match @kind {
     :runs => "/?order={@order.name}"
-    :designs => "/?view=designs"
+    :designs => "/?view=designs&ceiling={@ceiling.percent_encode()}"
   }
 
   start + @sweep_query() + if offset > 0 { "&offset={offset}" } else { "" }
 }
 
-pub fn View.csv_address(self) -> Text {
-  match @kind {
-    :runs => "/runs.csv?order={@order.name}{@sweep_query()}"
-    :designs => "/designs.csv?{@sweep_query().trim_prefix("&")}"
+pub fn View.csv_address(self, ceiling: Ceiling?) -> Text {
+  match (@kind, ceiling) {
+    (:runs, _) => "/runs.csv?order={@order.name}{@sweep_query()}"
+    (:designs, some(rate)) => "/designs.csv?max_busy_collision_rate={rate}{@sweep_query()}"
+    (:designs, none) => "/designs.csv?{@sweep_query().trim_prefix("&")}"
   }
 }
 
@@ -40,10 +68,25 @@ pub fn View.address_of(self, sweep: Str) -> Text {
   }
 }
 
-// These are outside the results, so a refresh leaves them alone.
+// These are outside the results, so a refresh never disturbs a ceiling that's being typed.
 pub fn View.controls(self) -> Html {
-  "<nav class='views'>{Kind.all.map(kind => @link_to(kind))}</nav>"
+  form: Html = if @kind is :designs { @ceiling_form() } else { "" }
+  "<nav class='views'>{Kind.all.map(kind => @link_to(kind))}</nav>{form}"
 }
+
+fn View.ceiling_form(self) -> Html {
+  chosen: List<Html> = @sweep.map(id => hidden_sweep(id))
+  """
+    <form class="fields" method="get" action="/">
+      <input type="hidden" name="view" value="designs">{chosen}
+      <label>Ceiling on collisions, as a % of busy slots
+        <input name="ceiling" value="{@ceiling}" inputmode="decimal" placeholder="None"></label>
+      <button>Apply</button>
+    </form>
+    """
+}
+
+fn hidden_sweep(id: Str) -> Html { "<input type='hidden' name='sweep' value='{id}'>" }
 
 fn View.link_to(self, kind: Kind) -> Html {
   "<a href='{View { ..self, kind }.address()}' aria-current='{kind == @kind}'>{kind.title}</a>"
