@@ -492,3 +492,33 @@ test "paging and choosing sweeps keep the designs view and its ceiling" {
     expect link_in(rest, "Download CSV") == "/designs.csv?max_busy_collision_rate=0.3&sweep={many}"
   })
 }
+
+// Where the first form of this class is posted.
+fn action_in(page: Reply, class: Str) -> Text {
+  form = page.body.cut_text("<form class=\"{class}\" method=\"post\"").1
+    else panic("the page has no such form")
+  attribute_in(form, "action")
+}
+
+test "running or deleting a sweep returns to the designs, for all sweeps, with the same ceiling" {
+  scenarios.run(main.main, () => {
+    ann = sign_up("ann")
+    c = run_sweep(ann, eight_designs())
+    page = ann.get(with_ceiling(ann.get("/?view=designs&sweep={c}&offset=1"), "+30%"))
+
+    // A form that was refused still remembers the view.
+    form = "slots=2&windows=0&frames=100&seeds=1"
+    refused = ann.post(action_in(page, "fields"), "nodes=x&{form}", :form)
+    expect refused.status() == 400 and action_in(refused, "fields") == action_in(page, "fields")
+
+    after_run =
+      ann.get(ann.post(action_in(page, "fields"), "nodes=1&{form}", :form).header("location"))
+    expect after_run.contains("Designs 1 to 3 of 3") and after_run.contains(`value="+30%"`)
+
+    after_delete = ann.get(ann.post(action_in(page, "delete"), "", :form).header("location"))
+    expect after_delete.contains("Designs 1 to 1 of 1") and after_delete.contains(`value="+30%"`)
+
+    runs = ann.get(link_in(after_delete, "Runs"))
+    expect ann.post(action_in(runs, "delete"), "", :form).header("location") == "/"
+  })
+}
