@@ -100,7 +100,13 @@ async function recordPages(ann) {
   const blocker = await startBlocker(ann, 8);
   const thinningOut = (runs) => withSeeds(runs, (at) => ({ ...loneNode(50), nodes: 4 - at % 4 }));
   const kept = await startSweep(ann, thinningOut(4));
-  const addresses = ["/", "/?order=collision_rate&offset=1", `/?order=busy_collision_rate&sweep=${kept}`];
+  const addresses = [
+    "/",
+    "/?order=collision_rate&offset=1",
+    `/?order=busy_collision_rate&sweep=${kept}`,
+    "/?view=designs&offset=1",
+    `/?view=designs&ceiling=0&sweep=${kept}`,
+  ];
   const pages = new Map(addresses.map((address) => [address, []]));
   const record = async () => {
     for (const [address, shown] of pages) shown.push(await (await ann(address)).text());
@@ -134,8 +140,8 @@ function draw(items) {
 
 // Perhaps moves the focus, to any part of the page, and scrolls.
 function wander(tab) {
-  const [header, form] = [firstIn(tab.document, "header"), firstIn(tab.document, ".fields")];
-  const part = draw([null, header, form, ...tab.results.querySelectorAll("nav, table")]);
+  const outside = tab.document.querySelectorAll("header, .fields, .views");
+  const part = draw([null, ...outside, ...tab.results.querySelectorAll("nav, table")]);
   if (part) draw(part.querySelectorAll("a, button, input"))?.focus();
   for (const table of tab.tables) table.scrollLeft = draw([table.scrollLeft, 0, 40, 300.5, 500]);
   tab.document.scrollY = draw([0, 70, 900]);
@@ -359,6 +365,25 @@ const tests = {
     await untilTab(tab, "the counts are shown", () => tab.shows(countsOf(12)));
     assertFocus(tab, seeds());
     assert.equal(seeds().value, "7");
+    return tab;
+  },
+
+  async "a refresh keeps the ceiling that was set, and leaves alone one that's being typed"(ann) {
+    const fourNodes = (backoff_max) =>
+      withSeeds(4, () => ({ ...loneNode(100), nodes: 4, slots_per_frame: 4, backoff_max }));
+    await untilFinished(ann, await startSweep(ann, [...fourNodes(0), ...fourNodes(15)]), 8);
+    const tab = await openPage(ann, "/?view=designs&ceiling=30");
+    const ceiling = () =>
+      tab.document.querySelectorAll("input").find((field) => field.getAttribute("name") === "ceiling");
+    assert.ok(tab.shows("Designs 1 to 1 of 1"));
+    ceiling().focus();
+    ceiling().value = "25";
+
+    await runSweep(ann, 11);
+    await untilTab(tab, "the new design is shown", () => tab.shows("Too few seeds"));
+    assert.ok(tab.shows("Designs 1 to 2 of 2"));
+    assertFocus(tab, ceiling());
+    assert.equal(ceiling().value, "25");
     return tab;
   },
 
