@@ -10,7 +10,7 @@ import ./grid { Grid }
 import ./layout
 import ./results
 import ./sign_in
-import ./view { View }
+import ./view { Origin, View }
 
 const style: Literal = embed "style.css"
 const script: Literal = embed "live.js"
@@ -48,7 +48,7 @@ fn show(visitor: IfSignedIn<Text>, request: Request, view: View, position: Posit
   })
 
   layout.respond(200, none, sign_in.sign_out_button(), """
-    {grid.example.form(view)}
+    {grid.example.form(view.origin())}
     {view.controls()}
     <a id="address" href="{view.address(position.offset)}" hidden></a>
     <section id="results">{content}</section>
@@ -56,15 +56,15 @@ fn show(visitor: IfSignedIn<Text>, request: Request, view: View, position: Posit
     """)
 }
 
-fn submit(caller: SignedIn<Text>, request: Request, view: View, typed: Grid) -> Response {
+fn submit(caller: SignedIn<Text>, request: Request, origin: Origin, typed: Grid) -> Response {
   {
     configs = typed.configs()
     database.write(request, caller, (state, tx) => {
       _ = sweeps.submit(edit state, edit tx, configs)
-      http.redirect(view.after_form())
+      http.redirect(origin.after_form())
     })
   } catch e {
-    refusal(e, typed.form(view))
+    refusal(e, typed.form(origin))
   }
 }
 
@@ -74,9 +74,9 @@ fn refusal(failure: error.Error, form: Html) -> Response {
     .with_failure(failure)
 }
 
-fn delete(caller: SignedIn<Text>, request: Request, id: Str, view: View) -> Response {
+fn delete(caller: SignedIn<Text>, request: Request, id: Str, origin: Origin) -> Response {
   database.write(request, caller, (state, tx) => {
     sweeps.delete(edit state, edit tx, id)
-    http.redirect(view.after_form())
+    http.redirect(origin.after_form())
   })
 }

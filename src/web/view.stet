@@ -68,29 +68,6 @@ pub fn View.address_of(self, sweep: Str) -> Text {
   }
 }
 
-// A form's address says which view to return to.
-pub fn View.run_action(self) -> Href {
-  match @kind {
-    :runs => "/forms/sweeps"
-    :designs => "/forms/sweeps?view=designs&ceiling={@ceiling}"
-  }
-}
-
-pub fn View.delete_action(self, sweep: Str) -> Href {
-  match @kind {
-    :runs => "/forms/sweeps/{sweep}/delete"
-    :designs => "/forms/sweeps/{sweep}/delete?view=designs&ceiling={@ceiling}"
-  }
-}
-
-// Where a designer goes once they've run or deleted a sweep. It shows all of their sweeps.
-pub fn View.after_form(self) -> Href {
-  match @kind {
-    :runs => "/"
-    :designs => "/?view=designs&ceiling={@ceiling}"
-  }
-}
-
 // These are outside the results, so a refresh never disturbs a ceiling that's being typed.
 pub fn View.controls(self) -> Html {
   form: Html = if @kind is :designs { @ceiling_form() } else { "" }
@@ -113,4 +90,32 @@ fn hidden_sweep(id: Str) -> Html { "<input type='hidden' name='sweep' value='{id
 
 fn View.link_to(self, kind: Kind) -> Html {
   "<a href='{View { ..self, kind }.address()}' aria-current='{kind == @kind}'>{kind.title}</a>"
+}
+
+// Which view a form was sent from. Its address says this, so that the designer can return there.
+pub data Origin { kind: Kind = :runs, ceiling: Text = "" }
+pub Origin is http.Query { kind as "view" }
+
+pub fn View.origin(self) -> Origin { Origin { kind: @kind, ceiling: @ceiling } }
+
+pub fn Origin.run_action(self) -> Href {
+  match @kind {
+    :runs => "/forms/sweeps"
+    :designs => "/forms/sweeps?view=designs&ceiling={@ceiling}"
+  }
+}
+
+pub fn Origin.delete_action(self, sweep: Str) -> Href {
+  match @kind {
+    :runs => "/forms/sweeps/{sweep}/delete"
+    :designs => "/forms/sweeps/{sweep}/delete?view=designs&ceiling={@ceiling}"
+  }
+}
+
+// Where a designer goes once they've run or deleted a sweep. It shows all of their sweeps.
+pub fn Origin.after_form(self) -> Href {
+  match @kind {
+    :runs => "/"
+    :designs => "/?view=designs&ceiling={@ceiling}"
+  }
 }
