@@ -1,5 +1,5 @@
-// Tries the built server, for what a simulation can't show: real time, real files and the largest
-// sweep.
+// Tries the built server, for what a simulation can't show: real time, real files, the largest
+// sweep and the most runs.
 import exec
 import json { Json }
 import settings
@@ -64,6 +64,34 @@ fn config(frames: Int, seed: Int) -> Config {
   Config { nodes: 5, slots_per_frame: 5, backoff_min: 0, backoff_max: 6, frames, seed }
 }
 
+// Fails unless the reply has this text, and the quickest of three takes less than a second. The
+// other scripts share the machine, so one may be held up.
+fn Designer.check_is_quick(self, path: Url, expected: Str) {
+  for _ in 0..3 {
+    asked = Clock.monotonic()
+    if not @call("GET", path).contains(expected) { panic("{path} lacks {expected}") }
+    if Clock.monotonic() - asked < 1s { return }
+  }
+
+  panic("{path} took over a second")
+}
+
+// Gives a designer as many runs as they may keep, each of a design of its own, in a jumbled order.
+fn compare_the_most_designs(designer: Designer) {
+  for sweep in 0..10 {
+    id = designer.submit(List.filled_by(10_000, at => Config {
+      ..config(10, at),
+      backoff_max: (sweep * 10_000 + at) * 7919 % 100_000,
+    }))
+
+    designer.await_sweep(id, 2m)
+  }
+
+  designer.check_is_quick("/designs?limit=1000", `"total":100000`)
+  designer.check_is_quick("/designs.csv", "\n5,5,0,99999,10,1,1,")
+  designer.check_is_quick("/?view=designs&ceiling=100", "Designs 1 to 200 of 100000")
+}
+
 fn main() {
   url = settings.url("URL") else panic("URL isn't set")
   api = web.Client { site: web.site(url) }
@@ -95,6 +123,8 @@ fn main() {
   // Deleting a sweep stops its runs, which would otherwise hold up Ann's next one.
   for at, designer in busy { _ = designer.call("DELETE", "/sweeps/{endless[at]}") }
   ann.await_sweep(ann.submit([config(100, 1)]), 10s)
+
+  compare_the_most_designs(sign_up(api, "eve"))
 
   // On Windows, :term is a kill.
   stopped = exec.stop(server, :term, 10s)
