@@ -1,4 +1,6 @@
 // Puts designs side by side, each over all of its seeds.
+part proofs/designs
+
 import csv
 import json { Json }
 import ./comparison { share }
@@ -30,16 +32,66 @@ pub data Line {
 pub Line is Json { writes_null = true }
 pub Line is csv.Csv
 
+spec fn counts_add_up(line: Line) -> Bool {
+  if (line.successes, line.collisions, line.idle)
+      is (some(successes), some(collisions), some(idle)) {
+    successes + collisions + idle == slots_in(line)
+  } else {
+    line.finished_seeds == 0
+  }
+}
+
+spec fn slots_in(line: Line) -> Int { line.finished_seeds * line.frames * line.slots_per_frame }
+
+spec fn is_rival(other: Line, line: Line) -> Bool {
+  other.nodes == line.nodes and other.margin is not none
+}
+
+// Whether a's successes are a greater share of its slots than b's are.
+spec fn beats(a: Line, b: Line) -> Bool {
+  (a.successes else 0) * slots_in(b) > (b.successes else 0) * slots_in(a)
+}
+
 // The highest busy collision rate that a designer will accept.
 pub type Ceiling = F64 where 0.0 <= it <= 1.0, "must be a number from 0 to 1"
 
 // A design that's above the ceiling is left out, and is nobody's rival.
 pub fn compare(runs: [Run], ceiling: Ceiling? = none) -> List<Line> {
+  claim every line in result { counts_add_up(line) }
+  claim every line in result {
+    every other in result {
+      if line.verdict == :best and is_rival(other, line) { not beats(other, line) }
+    }
+  }
+
+  // A design with two finished seeds is judged, and is denied `best` only if a rival beats it.
+  claim every line in result {
+    (line.margin is not none) == (line.finished_seeds >= 2)
+      and (line.verdict is not none) == (line.finished_seeds >= 2)
+  }
+
+  claim every line in result {
+    if line.verdict is some(:close | :behind) {
+      any other in result { is_rival(other, line) and beats(other, line) }
+    }
+  }
+
   var tallies = tally.by_design(runs)
   tallies.retain(each => is_within(each, ceiling))
   tallies.sort_with((a, b) => is_listed_before(a, b))
   leaders = leaders_by_nodes(tallies)
-  tallies.map(each => line_for(each, verdict_on(each, leaders)))
+  proof only_a_leader_need_be_asked(leaders, tallies)
+  lines = tallies.map(each => line_for(each, verdict_on(each, leaders)))
+  prove every line in lines {
+    if line.verdict is some(:close | :behind) {
+      leaders.get(line.nodes) is some(leader)
+        and tallies.find(leader.tally) is some(first)
+        and is_rival(lines[first], line)
+        and beats(lines[first], line)
+    }
+  }
+
+  lines
 }
 
 // Both numbers are rounded to the nearest float, so 3 of 10 slots is exactly at a ceiling of 0.3.
@@ -53,12 +105,21 @@ fn is_within(found: Tally, ceiling: Ceiling?) -> Bool {
 data Leader { tally: Tally, margin: F64 }
 
 fn leaders_by_nodes(tallies: [Tally]) -> Map<Int, Leader> {
+  claim are_leaders_of(result, tallies)
+
   var leaders = Map<Int, Leader>()
-  for found in tallies {
+  for done, found in tallies {
+    invariant are_leaders_of(leaders, tallies[..done])
+
     margin = found.margin() else continue
     if leaders.get(found.design.nodes) is some(leader) {
       ahead = lead(found, leader.tally)
       if ahead < 0 or (ahead == 0 and margin <= leader.margin) { continue }
+      prove every earlier in tallies[..done] {
+        if not is_ahead(earlier, leader.tally) { not is_ahead(earlier, found) }
+      } by {
+        order_carries_over(earlier, leader.tally, found)
+      }
     }
 
     leaders[found.design.nodes] = Leader { tally: found, margin }
@@ -68,6 +129,12 @@ fn leaders_by_nodes(tallies: [Tally]) -> Map<Int, Leader> {
 }
 
 fn verdict_on(found: Tally, leaders: Map<Int, Leader>) -> Verdict? {
+  claim (result is not none) == (found.finished_seeds() >= 2)
+  claim if result is some(verdict) {
+    leaders.get(found.design.nodes) is some(leader)
+      and (verdict == :best) == not is_ahead(leader.tally, found)
+  }
+
   margin = try found.margin()
   leader = leaders.get(found.design.nodes) else panic("a design with a margin has a leader")
   ahead = lead(leader.tally, found)

@@ -30,11 +30,15 @@ pub type Tally {
   pub readonly collisions: Int = 0,
   pub readonly idle: Int = 0,
 }
+  claim @successes.sum + @collisions + @idle
+    == @successes.size * @design.frames * @design.slots_per_frame
 
 // A seed counts once. Any of its finished runs will do, since they all have the same counts.
 pub fn by_design(runs: [Run]) -> List<Tally> {
   var tallies = Map<Design, Tally>(), seen = Set<Config>(), finished = Set<Config>()
   for run in runs {
+    invariant every key, found in tallies { found.design == key }
+
     design = design_of(run.config)
     edit tally = tallies.get_or_insert(design, Tally { design })
     if seen.add(run.config) { tally.seeds += 1 }
@@ -45,6 +49,8 @@ pub fn by_design(runs: [Run]) -> List<Tally> {
 }
 
 fn Tally.add_finished_seed(edit self, counts: Counts) {
+  proved require counts.total() == @design.frames * @design.slots_per_frame
+
   @successes.add(counts.successes)
   @collisions += counts.collisions
   @idle += counts.idle
