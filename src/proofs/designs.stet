@@ -40,9 +40,5 @@ proof fn only_a_leader_need_be_asked(leaders: Map<Int, Leader>, tallies: [Tally]
         not is_ahead(other, found)
       }
     }
-  } by {
-    if leaders.get(found.design.nodes) is some(leader) {
-      order_carries_over(other, leader.tally, found)
-    }
   }
 }
