@@ -7,6 +7,14 @@ As a frame starts, each node that has no beacon waiting draws a backoff from the
 - `collision_rate` is collisions over all slots.
 - `busy_collision_rate` is collisions over the slots in which anyone sent, and is null if nobody did.
 
+A *design* is a configuration without its seed. To help in picking one, each design's counts are summed over its finished seeds, and it's given:
+
+- `success_rate`, which is successes over all slots, and the two collision rates.
+- `margin`, which is half the width of the success rate's 95% confidence interval. That takes two finished seeds.
+- `verdict`, among the designs that have the same number of nodes and a margin. It's `best` if none has a higher success rate, `close` if its interval reaches a best design's, so that the gap could be luck, and otherwise `behind`.
+
+A ceiling on the busy collision rate leaves out the designs that collide too much. NOTES.md has the exact rules.
+
 ## Running it
 
     stet build
@@ -14,13 +22,14 @@ As a frame starts, each node that has no beacon waiting draws a backoff from the
 
 Run it for one team, on its own network. Anyone who can reach it may sign up, and a large enough crowd of accounts can hold up everyone's runs.
 
-Open http://127.0.0.1:8080, create an account, and run a sweep. The settings are `HOST`, `PORT`, `DATA` (the folder for its data, `data` by default), `HOSTS` (the names that it answers to, such as `lab.example.com`) and `MAX_RUN_STEPS`. A program can do the same, with a cookie for its session:
+Open http://127.0.0.1:8080, create an account, and run a sweep. The page's Runs and Designs links switch between the two views. The settings are `HOST`, `PORT`, `DATA` (the folder for its data, `data` by default), `HOSTS` (the names that it answers to, such as `lab.example.com`) and `MAX_RUN_STEPS`. A program can do the same, with a cookie for its session:
 
     curl -c /tmp/jar 127.0.0.1:8080/join --json '{"name": "ann", "password": "a long password"}'
     curl -b /tmp/jar 127.0.0.1:8080/sweeps --json '{"configurations": [
       {"nodes": 10, "slots_per_frame": 16, "backoff_min": 0, "backoff_max": 15, "frames": 1000, "seed": 42},
       {"nodes": 10, "slots_per_frame": 16, "backoff_min": 0, "backoff_max": 7, "frames": 1000, "seed": 42}]}'
     curl -b /tmp/jar '127.0.0.1:8080/runs.csv?order=busy_collision_rate'
+    curl -b /tmp/jar '127.0.0.1:8080/designs?max_busy_collision_rate=0.3'
 
 | Route | What it does |
 |-|-|
@@ -30,6 +39,8 @@ Open http://127.0.0.1:8080, create an account, and run a sweep. The settings are
 | `GET /sweeps` | Lists your sweeps, newest first. It takes `limit`, and `from` with the last page's `next` |
 | `GET /runs` | Compares your runs. It takes any number of `sweep` ids, `offset`, `limit`, and an `order` of `newest`, `collision_rate` or `busy_collision_rate`. An unfinished run's counts are null |
 | `GET /runs.csv` | The same as one CSV file, with no paging |
+| `GET /designs` | Compares your designs, by fewest nodes and then highest success rate. It takes `sweep`, `offset` and `limit` as `/runs` does, and a `max_busy_collision_rate` from 0 to 1 |
+| `GET /designs.csv` | The same as one CSV file, with no paging |
 | `GET /updates` | Sends the server-sent event `changed` whenever your sweeps change |
 
 A configuration may have 1 to 65,535 nodes and slots per frame, up to a billion frames, backoffs from 0 to a billion, and any signed 64-bit seed. Its frames times (nodes + slots per frame) can't be above `MAX_RUN_STEPS`, which is ten billion by default, or about a minute of work. A sweep may have 10,000 runs, and a designer may keep 100,000.
@@ -50,6 +61,11 @@ A configuration may have 1 to 65,535 nodes and slots per frame, up to a billion 
 - A change touches only the sweeps and runs of the designer that it's made for. That trusts signing in, and a job's record of whose it is.
 - An accepted sweep is saved with the configurations that were read, in order. Saving a run's outcome stores its counts, unless its sweep has gone.
 
+**Proved of the designs that are listed,** for any runs and any ceiling, before they're paged and written out. That each design is listed when it should be, with the right seeds and counts, is only tested.
+- A design's three counts add up to its finished seeds times its frames times its slots per frame.
+- A design has a margin and a verdict exactly when it has at least two finished seeds.
+- Such a design is called best exactly when no listed rival has successes in a greater share of its slots.
+
 **Checked at every save:**
 - A run's configuration never changes, and nor do its counts once it has them. This is what ties an outcome to the run that asked for it, since no proof follows a job through the queues.
 - A job's run was queued, and hadn't finished yet. The proofs about a sweep's runs rely on this check.
@@ -62,5 +78,7 @@ A configuration may have 1 to 65,535 nodes and slots per frame, up to a billion 
 - That a sweep within the limits is accepted, and that it finishes, even after crashes and disk faults.
 - That deleting a sweep stops its runs and leaves the designer's other sweeps alone, and that deleted sweeps can't fill the queue.
 - That designers take turns, so that a single run gets its share beside the long sweeps of up to 63 colleagues. That's in simulated time, and test/run.stet tries three colleagues on the built server.
+- That a design's counts, rates and margin depend only on which seeds have finished. Those numbers, the order, the ceiling and the choice between `close` and `behind` are compared with a slow model. Student's t is compared with its exact series, and the margin is tried with the largest counts.
+- That the list of designs, its file and its page each answer within a second with 100,000 runs, which test/run.stet tries on the built server.
 - Reading requests and the forms, the reasons given for refusing them, and the rates, order, JSON, CSV and HTML that show the counts, including which heading each number is under.
-- That each change sends an event, and that the page then refreshes, keeping the focus on the same link or button and each table's sideways scroll. test/live.sh runs the page's script in Node.js, against the built server and a stand-in for a browser, so no test sees the page drawn, or a real browser's focus and scrolling. It's skipped unless `nodejs` is on the PATH, or `NODE` names the program.
+- That each change sends an event, and that the page then refreshes, keeping the focus on the same link or button and each table's sideways scroll, and leaving alone a ceiling that's being typed. test/live.sh runs the page's script in Node.js, against the built server and a stand-in for a browser, so no test sees the page drawn, or a real browser's focus and scrolling. It's skipped unless `nodejs` is on the PATH, or `NODE` names the program.
