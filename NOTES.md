@@ -1,5 +1,8 @@
 # Notes
 
+## Open question
+- Should a colleague's finished runs be reused too? The ticket on reuse says to look among "the finished ones that are still saved", and doesn't say whose. But `reused`, or just a run that finishes at once, would tell me which configurations and seeds a colleague has tried, against rule 7. So only a designer's own runs are reused. Sharing them would take a change to rule 7.
+
 ## Rules that must always hold
 1. The same configuration and seed always give me the same counts.
 2. A slot is a collision exactly when two or more nodes send in it, a success when exactly one does, and idle otherwise.
@@ -13,17 +16,23 @@
 10. A design's counts, rates and margin depend only on which seeds have finished, never on how often, in what order or in which sweeps they ran.
 11. A design's three counts add up to its finished seeds times its frames times its slots per frame.
 12. No rival beats the success rate of a design that's called best.
+13. A reused run has exactly the counts that simulating it would give.
+14. Deleting one sweep takes nothing from another that reused its runs.
 
 ## Other rules
 - A node with no beacon waiting draws a backoff as a frame starts, and a backoff of 0 sends in that frame's first slot. A longer wait than the frame carries on into the next frames. The node draws again at the start of the frame after the one that it sent in, and never repeats a beacon that collided.
 - `collision_rate` is collisions over all slots. That flatters a narrow window, in which every beacon may collide while most slots stay idle. So `busy_collision_rate`, which is collisions over the slots in which anyone sent, is reported beside it.
 - Anyone who can reach the service may sign up, because it's for one team on its own network.
 - Each designer's sweeps are private. To share results, they pass on a CSV file, or a configuration and its seed.
-- A designer's single run waits its turn behind up to 8 runs of each of their own earlier sweeps, which can take minutes for each sweep.
+- As a sweep is accepted, each of its runs is reused if the designer still has a finished run, however old, with the same nodes, slots per frame, window, frames and seed. It's finished at once with those counts, wherever it comes in the sweep and however busy the workers are. The rest are simulated, even one whose twin is waiting or running.
+- A sweep's `reused` never changes, and is 0 if it was saved before runs were reused. `finished` includes those runs, from the 202 reply on. The page says "4 of 4, 2 reused", or just "4 of 4" if none was.
+- A reused run is otherwise like any other. It has its own row, counts toward the limits, and can be reused in turn. Reuse never gets a sweep past a limit, even if all of its runs match.
+- With 90,000 finished runs saved, a sweep of 10,000 is accepted within a second, however many of them match.
+- Unless it's reused, a designer's single run waits its turn behind up to 8 runs of each of their own earlier sweeps, which can take minutes for each sweep.
 - Runs that tie in a rate keep the order of `newest`, and runs with no rate come last.
 - A run that a restart cuts short begins again from its first frame.
 - Deleting a sweep stops its runs, and deleting an account deletes its sweeps.
-- A sweep has up to 8 of its runs in the queue at a time, and if it's deleted, those stay until their turn comes. A sweep that would give its designer more than 200,000 there is refused with 409.
+- A sweep has up to 8 of its runs in the queue at a time, and if it's deleted, those stay until their turn comes. A sweep that would give its designer more than 200,000 there, if none of its runs were reused, is refused with 409.
 - Each designer has up to 8 runs in progress, and the server up to 512. Past that, a run waits for others to end, and a designer's runs begin in the order that they were queued.
 - The page lists the 10 newest sweeps and any others that are being compared, and 200 runs or designs at a time. It refreshes at most once a second, and not while its tab is hidden.
 - A refresh keeps the designer's place, as it is when the new results are put in. Each table stays scrolled sideways as far as it was, or as far as it now can be, and the page doesn't scroll. Selected text may be lost.
