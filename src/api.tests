@@ -26,7 +26,7 @@ test "a sweep that's deleted as it runs stays deleted, and the others finish" {
     ann = sign_up("ann")
     since = checkpoint()
     set_disk_fault(:slow(100ms))
-    (doomed, kept) = (start_sweep(ann, 200), start_sweep(ann, 20))
+    (doomed, kept) = (start_sweep(ann, 200), start_sweep(ann, 20, first_seed: 201))
     expect finished_runs(ann, doomed) < 200
     expect ann.delete("/sweeps/{doomed}").status() == 204
 
@@ -61,8 +61,8 @@ test "the CSV file has a row for each run that's chosen, with empty cells for wh
 
     done = run_sweep(ann, [small_config(1), fixed_config(1000, seed: -5)])
     set_disk_fault(:slow(1s))
-    waiting = start_sweep(ann, 1)
-    expect ann.get("/runs.csv?sweep={waiting}").body == "{header}{waiting},0,5,8,0,7,100,1,,,,,\r\n"
+    waiting = start_sweep(ann, 1, first_seed: 2)
+    expect ann.get("/runs.csv?sweep={waiting}").body == "{header}{waiting},0,5,8,0,7,100,2,,,,,\r\n"
 
     reply = ann.get("/runs.csv?sweep={done}&order=collision_rate")
     expect reply.header("content-disposition").contains("runs.csv")

@@ -70,7 +70,7 @@ test "a colleague's single run doesn't wait behind large sweeps" {
   scenarios.run(main.main, () => {
     (ann, bo) = (sign_up("ann"), sign_up("bo"))
     set_disk_fault(:slow(100ms))
-    large = List.filled_by(3, _ => start_sweep(ann, 500))
+    large = List.filled_by(3, at => start_sweep(ann, 500, first_seed: 500 * at))
 
     single = start_sweep(bo, 1)
     expect becomes_true(1s, () => finished_runs(bo, single) == 1)
@@ -82,7 +82,7 @@ test "a designer's own single run doesn't wait for their large sweep to end" {
   scenarios.run(main.main, () => {
     ann = sign_up("ann")
     set_disk_fault(:slow(100ms))
-    (large, single) = (start_sweep(ann, 500), start_sweep(ann, 1))
+    (large, single) = (start_sweep(ann, 500), start_sweep(ann, 1, first_seed: 501))
     expect becomes_true(2s, () => finished_runs(ann, single) == 1)
     expect finished_runs(ann, large) < 100
   })
@@ -119,7 +119,7 @@ test "a designer's ninth run waits, until deleting a sweep stops one of the eigh
     _ = start_long_runs(ann, 7)
     _ = run_sweep(ann, [small_config(1)])
 
-    (eighth, ninth) = (start_long_runs(ann, 1), start_sweep(ann, 1))
+    (eighth, ninth) = (start_long_runs(ann, 1), start_sweep(ann, 1, first_seed: 2))
     wait(10s)
     expect finished_runs(ann, ninth) == 0
     expect ann.delete("/sweeps/{eighth}").status() == 204

@@ -20,9 +20,9 @@ pub fn submit(client: TestClient, configs: [Config]) -> Reply {
   client.post("/sweeps", "\{\"configurations\":{json.encode(configs)}}")
 }
 
-// Submits a sweep of small runs, with the seeds 1 to `runs`, and returns its id.
-pub fn start_sweep(client: TestClient, runs: Int) -> Text {
-  submit(client, List.filled_by(runs, i => small_config(i + 1))).text_at("id")
+// Submits a sweep of small runs, whose seeds count up, and returns its id.
+pub fn start_sweep(client: TestClient, runs: Int, first_seed: Int = 1) -> Text {
+  submit(client, List.filled_by(runs, i => small_config(first_seed + i))).text_at("id")
 }
 
 pub fn finished_runs(client: TestClient, id: Str) -> Int {

@@ -78,7 +78,7 @@ test "the page shows the chosen runs side by side" {
     ann = sign_up("ann")
     done = run_sweep(ann, [small_config(1), fixed_config(1000, seed: 2)])
     set_disk_fault(:slow(1s))
-    waiting = start_sweep(ann, 1)
+    waiting = start_sweep(ann, 1, first_seed: 2)
 
     all = ann.get("/")
     for text in ["<td>282<td>99<td>419", "25.98%", "Nothing sent", "Not finished yet", "2 of 2"] {
