@@ -16,6 +16,7 @@ pub data Config {
 } where backoff_min <= backoff_max, "backoff_min can't be above backoff_max"
 
 pub Config is Json { is_saved = true }
+pub Config is Ordered
 
 // The work is measured in steps, of which a frame takes one for each node and each slot.
 pub fn Config.steps_per_frame(self) -> Int { @nodes + @slots_per_frame }

@@ -28,7 +28,8 @@ claim never uses private_rows.read_as except [
   access.writer_for,
 ]
 
-claim never uses private_rows.Private.read_for_index
+// The one index is private to state.stet, which searches it only among a viewer's own runs.
+claim never uses private_rows.Private.read_for_index except [state.RunIndexes.add_keys]
 
 fn add_routes(edit router: http.Router<Text>) {
   accounts.add_routes(edit router)

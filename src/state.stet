@@ -4,7 +4,7 @@ part proofs/state
 import server/private_rows { Private }
 import server/saved_state { Tx }
 import server/store
-import ./access
+import ./access { Viewer }
 import ./channel { Counts }
 import ./configuration { Config }
 import ./timeline
@@ -23,9 +23,20 @@ pub type SweepKey = (Text, Text)
 // A run's designer, its sweep's id, and its position in that sweep.
 pub type RunKey = (Text, Text, Int)
 
+// Finds the finished runs that a designer has of a configuration. Its keys aren't `Private`, so
+// it's kept to this module.
+data RunIndexes { finished: store.Index<(Text, Config)> }
+
+RunIndexes is store.Indexes<RunKey, Private<Run>> {
+  fn add_keys(edit self, key: RunKey, stored: Private<Run>) {
+    run = stored.read_for_index(@finished)
+    if run.counts is not none { @finished.add((key.0, run.config)) }
+  }
+}
+
 pub type State {
   pub sweeps: store.Table<SweepKey, Private<Sweep>> = store.Table(),
-  pub runs: store.Table<RunKey, Private<Run>> = store.Table(),
+  pub runs: store.Table<RunKey, Private<Run>, store.InMemory, RunIndexes> = store.Table(),
 
   // For each designer, a number that rises whenever their sweeps change. Open pages watch it.
   revisions: store.Table<Text, Int> = store.Table(),
@@ -51,6 +62,13 @@ pub fn State.remove_member(edit self, edit tx: Tx, _member_id: Str) -> Bool {
 }
 
 pub fn State.revision(self, designer: Str) -> Int { @revisions.get(designer) else 0 }
+
+// One of the viewer's own finished runs of this configuration. A match with a colleague's would
+// show what they have run.
+pub fn State.finished_run(self, viewer: Viewer, config: Config) -> Run? {
+  matches = @runs.all_with_key(it => it.finished, (viewer.designer(), config)).limit(1).values()
+  viewer.open(try matches.first())
+}
 
 pub State is saved_state.Stored {
   keeps_members = true

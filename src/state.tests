@@ -137,3 +137,23 @@ test "each batch of a removed member's rows keeps the rules, however many sweeps
 
   expect state.sweeps.size() == 0 and state.runs.size() == 0
 }
+
+fn viewer(id: Str) -> Viewer { access.writer_for(saved_state.fake_tx(id, Moment.epoch())) }
+
+test "a run is found from when it finishes until its last copy is deleted, and only by its owner" {
+  var state = State {}
+  (ann, bo) = (viewer("ann"), viewer("bo"))
+  add_sweep(edit state, "ann", "s", 2)
+  expect state.finished_run(ann, config) is none
+
+  finish_run(edit state, 1)
+  expect state.finished_run(ann, config) == Run { config, counts }
+  expect state.finished_run(ann, Config { ..config, seed: 2 }) is none
+  expect state.finished_run(bo, config) is none
+
+  state.runs.put(("ann", "t", 0), Private("ann", Run { config, counts }))
+  delete_sweep(edit state)
+  expect state.finished_run(ann, config) == Run { config, counts }
+  state.runs.remove(("ann", "t", 0))
+  expect state.finished_run(ann, config) is none
+}
