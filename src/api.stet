@@ -25,10 +25,11 @@ pub fn add_routes(edit router: http.Router<Text>) {
 }
 
 data NewSweep is Json { configurations: sweeps.Configs }
-data SweepResponse is Json { id: Text, submitted_at: Moment, runs: Int, finished: Int }
+data SweepResponse is Json { id: Text, submitted_at: Moment, runs: Int, finished: Int, reused: Int }
 
 fn describe(id: Str, sweep: Sweep) -> SweepResponse {
-  SweepResponse { id, submitted_at: sweep.submitted_at, runs: sweep.runs, finished: sweep.finished }
+  Sweep { submitted_at, runs, finished, reused, .. } = sweep
+  SweepResponse { id, submitted_at, runs, finished, reused }
 }
 
 fn submit(caller: SignedIn<Text>, request: Request, new: NewSweep) -> Response {

@@ -9,9 +9,20 @@ import ./channel { Counts }
 import ./configuration { Config }
 import ./timeline
 
-// Its runs are handed to the job queue in order, and `queued` says how many have been.
-pub data Sweep { submitted_at: Moment, runs: Size, queued: Size, finished: Size = 0 }
-  where finished <= queued <= runs
+// Its runs are handed to the job queue in order, passing over those that were reused. `queued` is
+// the position that this has reached, and `reused_ahead` is how many reused runs it has yet to
+// pass.
+pub data Sweep {
+  submitted_at: Moment,
+  runs: Size,
+  queued: Size,
+  finished: Size = 0,
+  reused: Size = 0,
+  reused_ahead: Size = 0,
+} where finished <= queued + reused_ahead <= runs and reused <= finished
+
+// How many of its runs have had a job, or need none.
+pub fn Sweep.started(self) -> Int { @queued + @reused_ahead }
 
 // A run has no counts until it has finished.
 pub data Run { config: Config, counts: Counts? = none }

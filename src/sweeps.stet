@@ -47,7 +47,8 @@ pub fn find(state: State, viewer: Viewer, id: Str) -> Sweep {
   viewer.open(error.found(state.sweeps.get((viewer.designer(), id))))
 }
 
-// Saves a sweep for the designer that the change is for, starts it, and returns its id.
+// Saves a sweep for the designer that the change is for, starts it, and returns its id. A run that
+// they have already finished is reused, and needs no job.
 pub fn submit(edit state: State, edit tx: Tx, configs: Configs) -> Text {
   claim new_counts_are_true(old state, state)
   claim if succeeds and (old state).is_consistent() { state.is_consistent() }
@@ -75,26 +76,34 @@ pub fn submit(edit state: State, edit tx: Tx, configs: Configs) -> Text {
     fail error.bad_request("frames times (nodes + slots_per_frame) can't be above {max_steps}")
   }
 
+  // Reuse gets no sweep past a limit, so this counts every run as needing a job.
   if RunJobs {}.count_for(tx, tx.user_id) + min(configs.size, jobs_per_sweep) > max_jobs {
     fail error.conflict(
       "Too many of your runs are queued, counting deleted ones. Try again once some have ended."
     )
   }
 
+  viewer = access.writer_for(tx)
+  runs = configs.map(config => state.finished_run(viewer, config) else Run { config })
   id = tx.new_id()
-  for position, config in configs {
+  for position, run in runs {
     invariant new_counts_are_true(old state, state)
     invariant differs_only_in(old state, state, tx.user_id, id)
-    invariant every done in 0..position {
-      state.run_at((tx.user_id, id, done)) is some(run)
-        and run.config == configs[done]
-        and run.counts is none
-    }
+    invariant every done in 0..position { state.run_at((tx.user_id, id, done)) == runs[done] }
 
-    state.runs.insert((tx.user_id, id, position), Private(tx.user_id, Run { config }))
+    state.runs.insert((tx.user_id, id, position), Private(tx.user_id, run))
   }
 
-  var sweep = Sweep { submitted_at: tx.now, runs: configs.size, queued: 0 }
+  reused = runs.count(run => run.counts is not none)
+  var sweep = Sweep {
+    submitted_at: tx.now,
+    runs: runs.size,
+    queued: 0,
+    finished: reused,
+    reused,
+    reused_ahead: reused,
+  }
+
   queue_more(state, edit tx, id, edit sweep)
   state.sweeps.insert((tx.user_id, id), Private(tx.user_id, sweep))
   proof new_sweep_describes_runs(state, tx.user_id, id, sweep)
@@ -149,16 +158,20 @@ pub fn delete(edit state: State, edit tx: Tx, id: Str) {
 
 fn queue_more(state: State, edit tx: Tx, id: Str, edit sweep: Sweep) {
   // Until a sweep has finished, it counts a run as queued. That the run has a job is only tested.
-  claim sweep.finished == sweep.runs or sweep.finished < sweep.queued
+  claim sweep.finished == sweep.runs or sweep.finished < sweep.started()
   claim sweep.runs == old sweep.runs and sweep.finished == old sweep.finished
   claim tx.user_id == old tx.user_id
 
   designer = copy tx.user_id
-  while sweep.queued < min(sweep.finished + jobs_per_sweep, sweep.runs) {
+  while sweep.started() < min(sweep.finished + jobs_per_sweep, sweep.runs) {
     position = sweep.queued
     stored = state.runs.get((designer, id, position)) else panic("a sweep has all of its runs")
-    config = access.writer_for(tx).open(stored).config
-    RunJobs {}.add(edit tx, designer, RunJob { designer, sweep: id, position, config })
-    sweep.queued += 1
+    Run { config, counts } = access.writer_for(tx).open(stored)
+    if counts is none {
+      RunJobs {}.add(edit tx, designer, RunJob { designer, sweep: id, position, config })
+      sweep.queued += 1
+    } else {
+      sweep = Sweep { ..sweep, queued: position + 1, reused_ahead: sweep.reused_ahead - 1 }
+    }
   }
 }

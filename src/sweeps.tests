@@ -1,0 +1,139 @@
+import server/scenarios { Reply, TestClient, becomes_true, kill, start, stored_rows, wait }
+import ./main
+import ./scenes { design, eight_designs, finished_runs, run_sweep, sign_up, small_config }
+import ./slow_server { max_jobs }
+
+with scenarios
+
+// A sweep's `runs`, `finished` and `reused`.
+fn progress(sweep: Reply) -> (Int, Int, Int) {
+  (sweep.int_at("runs"), sweep.int_at("finished"), sweep.int_at("reused"))
+}
+
+fn progress_of(client: TestClient, id: Str) -> (Int, Int, Int) {
+  progress(client.get("/sweeps/{id}"))
+}
+
+// One field of each of a sweep's runs.
+fn column(client: TestClient, id: Str, field: Str) -> List<Int> {
+  reply = client.get("/runs?sweep={id}")
+  List.filled_by(reply.int_at("total"), at => reply.int_at("runs.{at}.{field}"))
+}
+
+// The design that these tests repeat. `eight_designs` has it, with the seeds 1 to 4.
+fn usual(seeds: [Int]) -> List<Config> { design(4, 4, (0, 3), seeds) }
+
+fn endless(seeds: [Int]) -> List<Config> {
+  usual(seeds).map(config => Config { ..config, frames: 1_000_000_000 })
+}
+
+// What `/designs` says of that design, from its seeds to its counts.
+fn usual_totals(client: TestClient) -> Text {
+  name = `"nodes":4,"slots_per_frame":4,"backoff_min":0,"backoff_max":3,"frames":100,`
+  rest = copy client.get("/designs").body.cut_text(name).1 else panic("the design isn't listed")
+  copy rest.cut_text(`,"collision_rate"`).0
+}
+
+test "a sweep whose runs have all been done is finished as it's accepted" {
+  scenarios.run(main.main, () => {
+    ann = sign_up("ann")
+    c = run_sweep(ann, eight_designs())
+    expect progress_of(ann, c) == (32, 32, 0)
+
+    reply = scenes.submit(ann, usual([1, 2, 3, 4]))
+    f = reply.text_at("id")
+    expect reply.status() == 202 and reply.body.ends_with(`"runs":4,"finished":4,"reused":4}`)
+    expect ann.get("/sweeps/{f}").body == reply.body
+    expect ann.get("/sweeps").json_at("sweeps.0") == reply.body
+    expect column(ann, f, "successes") == [153, 155, 173, 173]
+    expect ann.get("/runs.csv").body.lines().size == 1 + 32 + 4
+  })
+}
+
+test "runs are reused wherever they come, and the rest are simulated" {
+  scenarios.run(main.main, () => {
+    ann = sign_up("ann")
+    _ = run_sweep(ann, eight_designs())
+
+    reply = scenes.submit(ann, usual([5, 1, 6, 1, 5]))
+    g = reply.text_at("id")
+    expect progress(reply) == (5, 2, 2)
+    expect becomes_true(10s, () => progress_of(ann, g) == (5, 5, 2))
+    expect column(ann, g, "successes") == [161, 153, 156, 153, 161]
+    expect usual_totals(ann)
+      == `"seeds":6,"finished_seeds":6,"successes":971,"collisions":653,"idle":776`
+
+    expect progress_of(ann, run_sweep(ann, usual(List.filled_by(40, at => at + 1)))) == (40, 40, 6)
+    expect usual_totals(ann)
+      == `"seeds":40,"finished_seeds":40,"successes":6693,"collisions":4219,"idle":5088`
+  })
+}
+
+test "a run that differs in any one value isn't reused" {
+  scenarios.run(main.main, () => {
+    ann = sign_up("ann")
+    _ = run_sweep(ann, eight_designs())
+    done = usual([1])[0]
+    id = run_sweep(ann, [
+      Config { ..done, nodes: 5 },
+      Config { ..done, slots_per_frame: 5 },
+      Config { ..done, backoff_min: 1 },
+      Config { ..done, backoff_max: 2 },
+      Config { ..done, frames: 99 },
+      Config { ..done, seed: -1 },
+    ])
+
+    expect progress_of(ann, id) == (6, 6, 0)
+    expect column(ann, id, "idle") == [103, 237, 159, 159, 135, 127]
+  })
+}
+
+test "a finished run is reused while the workers are busy, and an unfinished one isn't" {
+  scenarios.run(slow_server.main, () => {
+    ann = sign_up("ann")
+    _ = run_sweep(ann, usual([1, 2, 3, 4]))
+    long = scenes.submit(ann, endless([1, 2, 3, 4, 5, 6, 7, 8])).text_at("id")
+    wait(1s)
+
+    expect progress(scenes.submit(ann, usual([1, 2, 3, 4]))) == (4, 4, 4)
+    expect progress(scenes.submit(ann, endless([1]))) == (1, 0, 0)
+    expect finished_runs(ann, long) == 0
+  })
+}
+
+test "a reused run outlasts the sweep that it came from, and can be reused in turn" {
+  scenarios.run(main.main, () => {
+    ann = sign_up("ann")
+    (c, f) = (run_sweep(ann, eight_designs()), run_sweep(ann, usual([1, 2, 3, 4])))
+    before = ann.get("/runs?sweep={f}").body
+    expect ann.delete("/sweeps/{c}").status() == 204
+    kill()
+    start([])
+    expect progress_of(ann, f) == (4, 4, 4) and ann.get("/runs?sweep={f}").body == before
+
+    id = run_sweep(ann, design(4, 4, (0, 4), [1]) + usual([1]))
+    expect progress_of(ann, id) == (2, 2, 1) and column(ann, id, "successes") == [166, 153]
+  })
+}
+
+test "a colleague's run isn't reused, since that would show what they have run" {
+  scenarios.run(main.main, () => {
+    (ann, bo) = (sign_up("ann"), sign_up("bo"))
+    _ = run_sweep(ann, usual([1, 2]))
+    expect progress(scenes.submit(bo, usual([1, 2]))) == (2, 0, 0)
+  })
+}
+
+test "reuse gets no sweep past the limit on a run's size, or on a designer's jobs" {
+  scenarios.run(slow_server.main, () => {
+    ann = sign_up("ann")
+    _ = run_sweep(ann, usual([1]))
+    for _ in 0..max_jobs - 1 { _ = scenes.submit(ann, endless([1])) }
+    expect scenes.submit(ann, usual([1, 1])).status() == 409
+    expect progress(scenes.submit(ann, usual([1]))) == (1, 1, 1)
+
+    kill()
+    start(["MAX_RUN_STEPS=799"])
+    expect scenes.submit(ann, usual([1])).status() == 400
+  })
+}
