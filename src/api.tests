@@ -90,6 +90,10 @@ test "an open page is told of each change to its designer's sweeps, and of no ot
     expect is_told(live) and finished_runs(ann, id) == 1
     expect not is_told(live)
 
+    // This one is reused, so no job follows it.
+    _ = start_sweep(ann, 1)
+    expect is_told(live) and not is_told(live)
+
     expect ann.delete("/sweeps/{id}").status() == 204
     expect is_told(live)
     expect not is_told(other)

@@ -168,6 +168,23 @@ test "a sweep's row says how many of its runs have finished" {
   })
 }
 
+test "a sweep's row says how many of its runs were reused, if any were" {
+  scenarios.run(main.main, () => {
+    ann = sign_up("ann")
+    _ = run_sweep(ann, design(4, 4, (0, 3), [35, 36, 37, 38, 39, 40]))
+    set_disk_fault(:slow(1s))
+    _ = ann.post("/forms/sweeps", "nodes=4&slots=4&windows=0-3&frames=100&seeds=39..42", :form)
+    expect table_in(ann.get("/").body, "Recent sweeps")[0]["Finished runs"] == "2 of 4, 2 reused"
+
+    wait(10s)
+    _ = run_sweep(ann, design(4, 4, (0, 3), [42]))
+    for page in ["/", "/?view=designs"] {
+      expect table_in(ann.get(page).body, "Recent sweeps").map(row => row["Finished runs"])
+        == ["1 of 1, 1 reused", "4 of 4, 2 reused", "6 of 6"]
+    }
+  })
+}
+
 test "the page lists the ten newest sweeps, and any others that are being compared" {
   scenarios.run(main.main, () => {
     ann = sign_up("ann")

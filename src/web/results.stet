@@ -99,9 +99,10 @@ fn sweep_row(id: Text, sweep: Sweep, view: View) -> Html {
     ("Add to comparison", view.sweep + [id])
   }
 
+  reused: Text = if sweep.reused > 0 { ", {sweep.reused} reused" } else { "" }
   """
     <tr><td>{sweep_link("sweep-{id}", id, view)}<td>{time.format(sweep.submitted_at)}
-      <td>{sweep.finished} of {sweep.runs} <progress value="{sweep.finished}" max="{sweep.runs}"></progress>
+      <td>{sweep.finished} of {sweep.runs}{reused} <progress value="{sweep.finished}" max="{sweep.runs}"></progress>
       <td><a id="compare-{id}" href="{View { ..view, sweep: chosen }.address()}">{label}</a>
       <td><form class="delete" method="post" action="{view.origin().delete_action(id)}"><button id="delete-{id}">Delete</button></form></tr>
     """
