@@ -137,3 +137,32 @@ test "reuse gets no sweep past the limit on a run's size, or on a designer's job
     expect scenes.submit(ann, usual([1])).status() == 400
   })
 }
+
+test "a sweep keeps eight jobs going, wherever its reused runs are" {
+  scenarios.run(slow_server.main, () => {
+    ann = sign_up("ann")
+    _ = run_sweep(ann, usual([0]))
+    stretch = each(1, 10)
+    seeds = List.filled_by(60, at => if at / stretch % 2 == 0 { 0 } else { at })
+    id = scenes.submit(ann, usual(seeds)).text_at("id")
+    expect becomes_true(1m, () => {
+      (before, jobs) = (60 - finished_runs(ann, id), stored_rows("kit_jobs").size)
+      after = 60 - finished_runs(ann, id)
+      expect min(after, 8) <= jobs <= min(before, 8)
+      after == 0
+    })
+
+    expect progress_of(ann, id) == (60, 60, 30)
+  })
+}
+
+test "a finished run is reused though an older twin is waiting, which is still simulated" {
+  scenarios.run(slow_server.main, () => {
+    ann = sign_up("ann")
+    older = scenes.submit(ann, usual(List.filled(39, 2) + [1])).text_at("id")
+    _ = run_sweep(ann, usual([1]))
+    expect finished_runs(ann, older) < 32
+    expect progress(scenes.submit(ann, usual([1]))) == (1, 1, 1)
+    expect becomes_true(1m, () => progress_of(ann, older) == (40, 40, 0))
+  })
+}
