@@ -8,7 +8,7 @@ import unix
 import web
 import ../src/configuration { Config }
 
-data Sweep is Json { id: Text, runs: Int, finished: Int }
+data Sweep is Json { id: Text, runs: Int, finished: Int, reused: Int }
 data NewSweep is Json { configurations: List<Config> }
 data Designer { api: web.Client, cookie: Text }
 
@@ -76,17 +76,41 @@ fn Designer.check_is_quick(self, path: Url, expected: Str) {
   panic("{path} took over a second")
 }
 
-// Gives a designer as many runs as they may keep, each of a design of its own, in a jumbled order.
-fn compare_the_most_designs(designer: Designer) {
-  for sweep in 0..10 {
-    id = designer.submit(List.filled_by(10_000, at => Config {
-      ..config(10, at),
-      backoff_max: (sweep * 10_000 + at) * 7919 % 100_000,
-    }))
+// Each of 100,000 numbers has a design of its own, in a jumbled order.
+fn numbered(number: Int) -> Config {
+  Config { ..config(10, number % 10_000), backoff_max: number * 7919 % 100_000 }
+}
 
-    designer.await_sweep(id, 2m)
+fn Designer.run_numbered(self, from: Int) {
+  @await_sweep(@submit(List.filled_by(10_000, at => numbered(from + at))), 2m)
+}
+
+// Fails unless the sweep reuses this many runs, and the quickest of three is accepted in a second.
+fn Designer.check_is_accepted_quickly(self, configurations: List<Config>, reused: Int) {
+  for _ in 0..3 {
+    asked = Clock.monotonic()
+    id = @submit(configurations)
+    took = Clock.monotonic() - asked
+    if @sweep(id).reused != reused { panic("a sweep didn't reuse {reused} runs") }
+    _ = @call("DELETE", "/sweeps/{id}")
+    if took < 1s { return }
   }
 
+  panic("a sweep that reuses {reused} runs took over a second to accept")
+}
+
+// Gives a designer 90,000 finished runs, and then the largest sweep, with more and more of those.
+fn reuse_among_the_most_runs(designer: Designer) {
+  for from in 0..90_000 by 10_000 { designer.run_numbered(from) }
+  for reused in [0, 5000, 9999, 10_000] {
+    numbers = List.filled_by(10_000, at => if at < reused { at * 9 } else { 90_000 + at })
+    designer.check_is_accepted_quickly(numbers.map(number => numbered(number)), reused)
+  }
+}
+
+// Takes that designer to as many runs as they may keep.
+fn compare_the_most_designs(designer: Designer) {
+  designer.run_numbered(90_000)
   designer.check_is_quick("/designs?limit=1000", `"total":100000`)
   designer.check_is_quick("/designs.csv", "\n5,5,0,99999,10,1,1,")
   designer.check_is_quick("/?view=designs&ceiling=100", "Designs 1 to 200 of 100000")
@@ -124,7 +148,9 @@ fn main() {
   for at, designer in busy { _ = designer.call("DELETE", "/sweeps/{endless[at]}") }
   ann.await_sweep(ann.submit([config(100, 1)]), 10s)
 
-  compare_the_most_designs(sign_up(api, "eve"))
+  eve = sign_up(api, "eve")
+  reuse_among_the_most_runs(eve)
+  compare_the_most_designs(eve)
 
   // On Windows, :term is a kill.
   stopped = exec.stop(server, :term, 10s)
