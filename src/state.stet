@@ -77,6 +77,11 @@ pub fn State.revision(self, designer: Str) -> Int { @revisions.get(designer) els
 // One of the viewer's own finished runs of this configuration. A match with a colleague's would
 // show what they have run.
 pub fn State.finished_run(self, viewer: Viewer, config: Config) -> Run? {
+  claim (result is not none) == @has_done(viewer.designer(), config)
+  claim if result is some(run) {
+    run.config == config and run.counts is not none and @has_run(viewer.designer(), run)
+  }
+
   matches = @runs.all_with_key(it => it.finished, (viewer.designer(), config)).limit(1).values()
   viewer.open(try matches.first())
 }
@@ -174,13 +179,48 @@ pub spec fn State.is_consistent(self) -> Bool {
   }
 }
 
+// Whether the designer has this very run, in any of their sweeps.
+pub spec fn State.has_run(self, designer: Str, run: Run) -> Bool {
+  any key: RunKey { key.0 == designer and @run_at(key) == some(run) }
+}
+
+// Whether the designer has a finished run of this configuration.
+pub spec fn State.has_done(self, designer: Str, config: Config) -> Bool {
+  any key: RunKey {
+    key.0 == designer
+      and @run_at(key) is some(run)
+      and run.config == config
+      and run.counts is not none
+  }
+}
+
+// Whether every run has no counts, or those of its own configuration's timeline.
+pub spec fn State.has_true_counts(self) -> Bool {
+  every key: RunKey {
+    if @run_at(key) is some(run) and run.counts is some(counts) {
+      timeline.are_counts_of(run.config, counts)
+    }
+  }
+}
+
 pub proof fn new_state_is_consistent() { claim State {}.is_consistent() }
 
-// Whether each run that has changed has no counts, or those of its own configuration's timeline.
+// Whether each run that has changed has no counts, or those of its own configuration's timeline, or
+// is a copy of one that its designer already had.
 pub spec fn new_counts_are_true(before: State, after: State) -> Bool {
   every key: RunKey {
     if after.run_at(key) is some(run) and run.counts is some(counts) {
-      before.runs.row(key) == after.runs.row(key) or timeline.are_counts_of(run.config, counts)
+      before.runs.row(key) == after.runs.row(key)
+        or timeline.are_counts_of(run.config, counts)
+        or before.has_run(key.0, run)
     }
+  }
+}
+
+// So from an empty store onward, a copy is as true as what it was copied from.
+pub proof fn counts_stay_true(before: State, after: State) {
+  claim State {}.has_true_counts()
+  claim if before.has_true_counts() and new_counts_are_true(before, after) {
+    after.has_true_counts()
   }
 }

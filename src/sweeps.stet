@@ -9,7 +9,7 @@ import ./access { Viewer }
 import ./configuration { Config }
 import ./simulation { Outcome }
 import ./state {
-  Run, RunKey, State, Sweep, differs_only_in, max_runs_per_designer, new_counts_are_true,
+  Run, RunKey, State, Sweep, SweepKey, differs_only_in, max_runs_per_designer, new_counts_are_true,
   new_sweep_describes_runs, one_more_has_counts, stays_consistent,
 }
 import ./timeline
@@ -71,6 +71,19 @@ pub fn submit(edit state: State, edit tx: Tx, configs: Configs) -> Text {
     }
   }
 
+  // A run is finished at once exactly when its designer had done it, and `reused` counts those.
+  claim if succeeds {
+    every position, config in configs {
+      state.has_counts(tx.user_id, result, position) == (old state).has_done(tx.user_id, config)
+    }
+  }
+
+  claim if succeeds {
+    state.sweep_at((tx.user_id, result)) is some(sweep)
+      and sweep.reused == sweep.finished
+      and state.describes_runs(tx.user_id, result, sweep)
+  }
+
   Limits { max_steps, max_jobs } = settings.Given<Limits>.get()
   if configs.any(config => config.steps() > max_steps) {
     fail error.bad_request("frames times (nodes + slots_per_frame) can't be above {max_steps}")
@@ -106,9 +119,24 @@ pub fn submit(edit state: State, edit tx: Tx, configs: Configs) -> Text {
 
   queue_more(state, edit tx, id, edit sweep)
   state.sweeps.insert((tx.user_id, id), Private(tx.user_id, sweep))
-  proof new_sweep_describes_runs(state, tx.user_id, id, sweep)
+  proof new_sweep_describes_runs(state, tx.user_id, id, sweep, runs)
   proof stays_consistent(old state, state, tx.user_id, id)
   id
+}
+
+// Simulating a saved run again would give the counts that it has, whether or not it was reused.
+pub proof fn saved_counts_repeat(state: State, key: RunKey, outcome: Outcome) {
+  require state.has_true_counts()
+  claim if state.run_at(key) is some(run) and run.config == outcome.config {
+    run.counts is none or run.counts == some(outcome.counts)
+  }
+
+  if state.run_at(key)?.counts is some(counts) {
+    prove if timeline.are_counts_of(outcome.config, counts) { counts == outcome.counts } by {
+      unfold timeline.are_counts_of(outcome.config, counts)
+      unfold timeline.are_counts_of(outcome.config, outcome.counts)
+    }
+  }
 }
 
 // Saves a run's counts, unless its sweep has been deleted. The change has to be for its designer.
@@ -117,6 +145,10 @@ pub fn record(edit state: State, edit tx: Tx, job: RunJob, outcome: Outcome) {
   claim if succeeds and (old state).is_consistent() { state.is_consistent() }
   claim if succeeds and (old state).sweeps.row((tx.user_id, job.sweep)) is not none {
     state.run_at((tx.user_id, job.sweep, job.position))?.counts == some(outcome.counts)
+  }
+
+  claim every key: SweepKey {
+    state.sweep_at(key)?.reused == (old state).sweep_at(key)?.reused
   }
 
   stored = state.sweeps.get((tx.user_id, job.sweep)) else return
@@ -143,6 +175,9 @@ pub fn record(edit state: State, edit tx: Tx, job: RunJob, outcome: Outcome) {
 pub fn delete(edit state: State, edit tx: Tx, id: Str) {
   claim if (old state).is_consistent() { state.is_consistent() }
 
+  // It takes nothing from any other sweep, even one that reused its runs.
+  claim differs_only_in(old state, state, tx.user_id, id)
+
   // It's refused only if the designer has no such sweep, and otherwise leaves nothing of it.
   claim succeeds == ((old state).sweeps.row((tx.user_id, id)) is not none)
   claim state.sweeps.row((tx.user_id, id)) is none
@@ -160,6 +195,7 @@ fn queue_more(state: State, edit tx: Tx, id: Str, edit sweep: Sweep) {
   // Until a sweep has finished, it counts a run as queued. That the run has a job is only tested.
   claim sweep.finished == sweep.runs or sweep.finished < sweep.started()
   claim sweep.runs == old sweep.runs and sweep.finished == old sweep.finished
+  claim sweep.reused == old sweep.reused
   claim tx.user_id == old tx.user_id
 
   designer = copy tx.user_id

@@ -71,10 +71,16 @@ pub proof fn one_more_has_counts(
   )
 }
 
-pub proof fn new_sweep_describes_runs(state: State, designer: Text, id: Text, sweep: Sweep) {
-  require sweep.finished == 0
+pub proof fn new_sweep_describes_runs(
+  state: State,
+  designer: Text,
+  id: Text,
+  sweep: Sweep,
+  runs: [Run],
+) {
+  require sweep.runs == runs.size, sweep.finished == runs.count(run => run.counts is not none)
   require every position in 0..sweep.runs {
-    state.run_at((designer, id, position)) is some(run) and run.counts is none
+    state.run_at((designer, id, position)) == runs[position]
   }
 
   claim state.describes_runs(designer, id, sweep)
