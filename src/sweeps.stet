@@ -130,13 +130,6 @@ pub proof fn saved_counts_repeat(state: State, key: RunKey, outcome: Outcome) {
   claim if state.run_at(key) is some(run) and run.config == outcome.config {
     run.counts is none or run.counts == some(outcome.counts)
   }
-
-  if state.run_at(key)?.counts is some(counts) {
-    prove if timeline.are_counts_of(outcome.config, counts) { counts == outcome.counts } by {
-      unfold timeline.are_counts_of(outcome.config, counts)
-      unfold timeline.are_counts_of(outcome.config, outcome.counts)
-    }
-  }
 }
 
 // Saves a run's counts, unless its sweep has been deleted. The change has to be for its designer.
@@ -147,8 +140,9 @@ pub fn record(edit state: State, edit tx: Tx, job: RunJob, outcome: Outcome) {
     state.run_at((tx.user_id, job.sweep, job.position))?.counts == some(outcome.counts)
   }
 
-  claim every key: SweepKey {
-    state.sweep_at(key)?.reused == (old state).sweep_at(key)?.reused
+  claim if succeeds { differs_only_in(old state, state, tx.user_id, job.sweep) }
+  claim if succeeds and (old state).sweep_at((tx.user_id, job.sweep)) is some(was) {
+    state.sweep_at((tx.user_id, job.sweep)) is some(now) and now.reused == was.reused
   }
 
   stored = state.sweeps.get((tx.user_id, job.sweep)) else return

@@ -99,6 +99,8 @@ proof fn removal_stays_consistent(before: State, after: State) {
   claim if before.is_consistent() { after.is_consistent() }
 
   if not before.is_consistent() { return }
+
+  // A sweep that's left still has all the runs that it had.
   prove every key: SweepKey {
     if after.sweep_at(key) is some(sweep) { after.describes_runs(key.0, key.1, sweep) }
   } by {
