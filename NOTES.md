@@ -26,6 +26,7 @@
 - Each designer's sweeps are private. To share results, they pass on a CSV file, or a configuration and its seed.
 - As a sweep is accepted, each of its runs is reused if the designer still has a finished run, however old, with the same nodes, slots per frame, window, frames and seed. It's finished at once with those counts, wherever it comes in the sweep and however busy the workers are. The rest are simulated, even one whose twin is waiting or running.
 - A sweep's `reused` never changes, and is 0 if it was saved before runs were reused. `finished` includes those runs, from the 202 reply on. The page says "4 of 4, 2 reused", or just "4 of 4" if none was.
+- A retry with an idempotency key gets the first reply as it was, so that has no `reused` if it was given before runs were reused.
 - A reused run is otherwise like any other. It has its own row, counts toward the limits, and can be reused in turn. Reuse never gets a sweep past a limit, even if all of its runs match.
 - With 90,000 finished runs saved, a sweep of 10,000 is accepted within a second, however many of them match.
 - Unless it's reused, a designer's single run waits its turn behind up to 8 runs of each of their own earlier sweeps, which can take minutes for each sweep.

@@ -7,6 +7,8 @@ As a frame starts, each node that has no beacon waiting draws a backoff from the
 - `collision_rate` is collisions over all slots.
 - `busy_collision_rate` is collisions over the slots in which anyone sent, and is null if nobody did.
 
+A run that you've already finished, with the same configuration and seed, is *reused*: it's finished as its sweep is accepted, with a copy of those counts. So adding seeds to a sweep costs only the new ones. A colleague's runs are private, and aren't reused.
+
 A *design* is a configuration without its seed. To help in picking one, each design's counts are summed over its finished seeds, and it's given:
 
 - `success_rate`, which is successes over all slots, and the two collision rates.
@@ -35,7 +37,7 @@ Open http://127.0.0.1:8080, create an account, and run a sweep. The page's Runs 
 |-|-|
 | `POST /join`, `POST /login`, `POST /logout`, `DELETE /me` | Accounts and sessions |
 | `POST /sweeps` | Queues a sweep, and answers 202 with its `id`. A single run is a sweep of one. Send an `idempotency-key` header to retry safely |
-| `GET /sweeps/:id`, `DELETE /sweeps/:id` | Shows how many of its runs have finished, or deletes it |
+| `GET /sweeps/:id`, `DELETE /sweeps/:id` | Shows how many of its `runs` have `finished`, and how many of those were `reused`, or deletes it |
 | `GET /sweeps` | Lists your sweeps, newest first. It takes `limit`, and `from` with the last page's `next` |
 | `GET /runs` | Compares your runs. It takes any number of `sweep` ids, `offset`, `limit`, and an `order` of `newest`, `collision_rate` or `busy_collision_rate`. An unfinished run's counts are null |
 | `GET /runs.csv` | The same as one CSV file, with no paging |
@@ -55,7 +57,9 @@ A configuration may have 1 to 65,535 nodes and slots per frame, up to a billion 
 - Two finished simulations of the same configuration and seed have the same counts, wherever each was paused. That a later release gives the same counts is only tested, against counts from a separate program.
 
 **Proved of what's saved,** for every route and job. These proofs say that what gets saved is right, and not that anything gets saved. They hold from an empty store onward, so rows that are already on disk aren't tested. They take the store's word for how its tables work, and don't cover requests, replies or the queue of jobs.
-- Any counts that are saved are those of a whole run of the configuration that's saved with them.
+- Any counts that are saved are those of a whole run of the configuration that's saved with them, whether they were simulated or reused. So a reused run has the counts that simulating it would give.
+- As a sweep is accepted, a run is finished exactly when its designer already has a finished run of the same configuration and seed, and the sweep's `reused` is the number of those. Saving a later outcome doesn't change that number.
+- Deleting a sweep leaves every other sweep and its runs as they were, including any that reused its runs.
 - Each of a sweep's runs is there, and its `finished` is the number of them that have counts.
 - A run is added only with its sweep, and removed only when its sweep has gone.
 - A change touches only the sweeps and runs of the designer that it's made for. That trusts signing in, and a job's record of whose it is.
@@ -71,12 +75,14 @@ A configuration may have 1 to 65,535 nodes and slots per frame, up to a billion 
 - A job's run was queued, and hadn't finished yet. The proofs about a sweep's runs rely on this check.
 - A sweep has no more runs than it says, and a designer keeps at most 100,000.
 
-**Checked at every read:** a saved sweep or run is only opened for the designer who owns it. That trusts signing in, and doesn't cover ids or numbers of rows.
+**Checked at every read:** a saved sweep or run is only opened for the designer who owns it. That trusts signing in, and doesn't cover ids, numbers of rows or the index of finished runs' configurations. Only src/state.stet can search that index, and it looks only among the designer's own runs.
 
 **Only tested:**
 - That no reply, count or refusal tells one designer about another's sweeps.
 - That a sweep within the limits is accepted, and that it finishes, even after crashes and disk faults.
-- That deleting a sweep stops its runs and leaves the designer's other sweeps alone, and that deleted sweeps can't fill the queue.
+- That a sweep's jobs pass over its reused runs and miss none of the rest, which is compared with a model, and that reuse gets no sweep past a limit.
+- That a sweep of 10,000 is accepted within a second beside 90,000 finished runs, which test/run.stet tries on the built server.
+- That deleting a sweep stops its runs, and that deleted sweeps can't fill the queue.
 - That designers take turns, so that a single run gets its share beside the long sweeps of up to 63 colleagues. That's in simulated time, and test/run.stet tries three colleagues on the built server.
 - That a design's counts, rates and margin depend only on which seeds have finished. Those numbers, the order, the ceiling and the choice between `close` and `behind` are compared with a slow model. Student's t is compared with its exact series, and the margin is tried with the largest counts.
 - That the list of designs, its file and its page each answer within a second with 100,000 runs, which test/run.stet tries on the built server.

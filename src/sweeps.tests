@@ -138,6 +138,20 @@ test "reuse gets no sweep past the limit on a run's size, or on a designer's job
   })
 }
 
+test "reused runs count toward the 100,000 that a designer may keep" {
+  set_time_limit(120s)
+  scenarios.run(main.main, () => {
+    ann = sign_up("ann")
+    _ = run_sweep(ann, usual([1]))
+    for size in List.filled(9, 10_000) + [9999] {
+      expect progress(scenes.submit(ann, usual(List.filled(size, 1)))) == (size, size, size)
+    }
+
+    refused = scenes.submit(ann, usual([1]))
+    expect refused.status() == 409 and refused.contains("at most 100,000 runs")
+  })
+}
+
 test "a sweep keeps eight jobs going, wherever its reused runs are" {
   scenarios.run(slow_server.main, () => {
     ann = sign_up("ann")
