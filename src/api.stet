@@ -11,12 +11,16 @@ import ./designs { Ceiling }
 import ./state { database, State, Sweep }
 import ./sweeps
 
+const slow = http.Options { cpu: sweeps.cpu_per_change }
+
+// This leaves 400 bytes for each configuration of the largest sweep.
+const large = http.Options { ..slow, max_body: 4_000_000 }
+
 pub fn add_routes(edit router: http.Router<Text>) {
-  // This leaves 400 bytes for each configuration of the largest sweep.
-  router.with(http.Options { max_body: 4_000_000 }, group => group.write("POST /sweeps", submit))
+  router.with(large, group => group.write("POST /sweeps", submit))
   router.read("GET /sweeps", list_sweeps)
   router.read("GET /sweeps/:id", show_sweep)
-  router.write("DELETE /sweeps/:id", delete_sweep)
+  router.with(slow, group => group.write("DELETE /sweeps/:id", delete_sweep))
   router.read("GET /runs", list_runs)
   router.read("GET /runs.csv", download_runs)
   router.read("GET /designs", list_designs)

@@ -16,6 +16,10 @@ import ./timeline
 
 pub const max_runs_per_sweep = 10_000
 
+// Saving or deleting that many finished runs comes too near the CPU time that a request usually
+// gets.
+pub const cpu_per_change = 1s
+
 // A sweep has only this many jobs at a time, and each one that ends adds the next. So a designer's
 // sweeps take turns with each other, and a sweep that's deleted leaves no more than these.
 const jobs_per_sweep = 8

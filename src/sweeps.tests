@@ -143,12 +143,22 @@ test "reused runs count toward the 100,000 that a designer may keep" {
   scenarios.run(main.main, () => {
     ann = sign_up("ann")
     _ = run_sweep(ann, usual([1]))
-    for size in List.filled(9, 10_000) + [9999] {
-      expect progress(scenes.submit(ann, usual(List.filled(size, 1)))) == (size, size, size)
+    for _ in 0..9 {
+      expect progress(scenes.submit(ann, usual(List.filled(10_000, 1)))) == (10_000, 10_000, 10_000)
     }
+
+    form = "nodes=4&slots=4&windows=0-3&frames=100&seeds={"1+".repeat(9999)}"
+    expect ann.post("/forms/sweeps", form, :form).status() == 303
+    expect ann.get("/sweeps").int_at("sweeps.0.reused") == 9999
 
     refused = scenes.submit(ann, usual([1]))
     expect refused.status() == 409 and refused.contains("at most 100,000 runs")
+
+    listed = ann.get("/sweeps")
+    expect ann.delete("/sweeps/{listed.text_at("sweeps.5.id")}").status() == 204
+    expect ann.post("/forms/sweeps/{listed.text_at("sweeps.6.id")}/delete", "", :form).status()
+      == 303
+    expect scenes.submit(ann, usual([1])).status() == 202
   })
 }
 

@@ -15,15 +15,17 @@ import ./view { Origin, View }
 const style: Literal = embed "style.css"
 const script: Literal = embed "live.js"
 
+const slow_form = http.Options { cpu: sweeps.cpu_per_change }
+
 // This leaves room to list each value of the largest sweep.
-const large_form = http.Options { max_body: 50 * sweeps.max_runs_per_sweep }
+const large_form = http.Options { ..slow_form, max_body: 50 * sweeps.max_runs_per_sweep }
 
 pub fn add_routes(edit router: http.Router<Text>) {
   router.read("GET /style.css", (_: Anyone) => http.asset("text/css; charset=utf-8", style))
   router.read("GET /live.js", (_: Anyone) => http.asset("text/javascript; charset=utf-8", script))
   router.read("GET /", show)
   router.with(large_form, group => group.write("POST /forms/sweeps", submit))
-  router.write("POST /forms/sweeps/:id/delete", delete)
+  router.with(slow_form, group => group.write("POST /forms/sweeps/:id/delete", delete))
   sign_in.add_routes(edit router)
 }
 
