@@ -27,3 +27,27 @@ The spec doesn't settle these, so the review left them as they were. The owner h
 ### What the claims permit
 - `submit` could refuse every sweep, and `remove_member` could remove nothing. `delete` could take a designer's other sweeps with it. Tests cover all three.
 - `queue_more` could add no job, though its comment said that a sweep never stalls. The comment and README.md now say that this is only tested.
+
+## 2027-01-07: a second review, after designs and reuse
+I read the spec, the tickets since the first review, the code and the claims, and ran the built server on four cores. I tried:
+- cases 1 to 4 of the ticket on reuse, odd ceilings, offsets and form fields, and a colleague and a stranger naming someone else's sweep
+- eight callers submitting, retrying and deleting overlapping sweeps through 20 kills. Every sweep that was kept finished, with the counts that another account got by simulating
+- 8,500 designs against a separate model, with many ties and several ceilings. Of 1,000 margins over five seeds each, 95.2% covered the true rate
+- 100,000 runs as 5,000, 50,000 and 100,000 designs, and in 100,000 sweeps (at most 0.3 s for a lone read, with the workers idle or busy)
+- sweeps of 10,000 copies of one finished run, up to the limit (about 0.1 s to accept or delete each), and 104,000 jobs of deleted sweeps behind a long one
+- a single run beside 63 busy colleagues (0.24 s), 12 kills during one run, and taking the name of someone who had left
+- data from before reuse with a sweep half done, a second server on the same data (refused), and a data file cut short (refused, or mended and logged)
+
+I saw no wrong count, verdict or reuse, no lost result and no leak. There was no browser, so the page's script ran in the stand-in of test/tab.mjs.
+
+### Bugs
+1. **A refresh throws away the page, and what's being typed, when one of the compared sweeps is deleted.** It's a small one, and nothing saved is lost. Run sweeps A and B, open `/?view=designs&ceiling=50&sweep=A&sweep=B`, and begin to type 25 as the ceiling. Then delete A through the API, or in another tab. The field should keep the focus and its 25, since NOTES.md says that a refresh never disturbs a ceiling that's being typed, and that a focus outside the results stays there. Instead the refresh loaded a 404 page that says only "it wasn't found", with no field and nothing of B. Its link back drops the view, the ceiling and the choice of B. test/live.mjs expects this reload when the only chosen sweep is deleted, but neither the tickets nor NOTES.md make that exception.
+
+### For the owner to decide
+1. **A retry from before the upgrade has no `reused`.** NOTES.md names this gap, and I saw it. A client that requires the field would fail on a sweep that was accepted. It only affects idempotency keys that were first used with the old build.
+2. **Reuse trusts the counts on disk, whichever release saved them.** The old build's runs were reused, as the ticket asks. No harm comes of that today, but if a release ever corrects the simulation, running a sweep again will copy the old counts. The only way to have a run simulated afresh is to delete every sweep that has it finished.
+3. **README.md says that `/runs` takes any number of `sweep` ids,** but an address has to fit in 32 KB. Naming 500 sweeps worked, and 900 got 414, as it did for designs and the page. That matters only to someone who submits runs one at a time and then picks among them.
+
+### What the claims permit
+- `designs.compare` could list nothing, or give a design the wrong seeds, any margin, or `close` for `behind`. README.md says that those are only tested, and my model agreed with the program.
+- The claims on which runs are reused and on what deleting leaves alone are about `submit`, `record` and `delete`, and not about their callers. A route could delete the wrong one of a designer's sweeps, or a second one, with every claim still true. README.md called these proved for every route and job.
