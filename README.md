@@ -56,23 +56,26 @@ A configuration may have 1 to 65,535 nodes and slots per frame, up to a billion 
 - The three counts add up to the frames times the slots per frame.
 - Two finished simulations of the same configuration and seed have the same counts, wherever each was paused. That a later release gives the same counts is only tested, against counts from a separate program.
 
-**Proved of what's saved,** for every route and job. These proofs say that what gets saved is right, and not that anything gets saved. They hold from an empty store onward, so rows that are already on disk aren't tested. They take the store's word for how its tables work, and don't cover requests, replies or the queue of jobs.
+**Proved of what's saved,** for every route and job. The proofs in this list and the next say that what gets saved is right, and not that anything gets saved. They start from an empty store, so they trust rows that an earlier release saved, and any counts that are reused from those. They also trust the store's tables, and don't cover requests, replies or the queue of jobs.
 - Any counts that are saved are those of a whole run of the configuration that's saved with them, whether they were simulated or reused. So a reused run has the counts that simulating it would give.
-- As a sweep is accepted, a run is finished exactly when its designer already has a finished run of the same configuration and seed, and the sweep's `reused` is the number of those. Saving a later outcome doesn't change that number.
-- Deleting a sweep leaves every other sweep and its runs as they were, including any that reused its runs.
 - Each of a sweep's runs is there, and its `finished` is the number of them that have counts.
 - A run is added only with its sweep, and removed only when its sweep has gone.
 - A change touches only the sweeps and runs of the designer that it's made for. That trusts signing in, and a job's record of whose it is.
-- An accepted sweep is saved with the configurations that were read, in order. Saving a run's outcome stores its counts, unless its sweep has gone.
+
+**Proved of the functions that accept a sweep, save a run's counts and delete a sweep.** That the routes and jobs give them the right sweep or run, and do nothing else to a designer's sweeps, is only tested.
+- An accepted sweep is saved with the configurations that were read, in order.
+- A run is reused exactly when its designer already has a finished run of the same configuration and seed. The sweep's `reused` is the number of those, and doesn't change as its other runs finish.
+- When a simulated run is saved, it gets the simulation's counts, unless its sweep has gone.
+- Deleting a sweep leaves every other sweep and its runs as they were, including any that reused its runs.
 
 **Proved of the designs that are listed,** for any runs and any ceiling, before they're paged and written out. That each design is listed when it should be, with the right seeds and counts, is only tested.
 - A design's three counts add up to its finished seeds times its frames times its slots per frame.
 - A design has a margin and a verdict exactly when it has at least two finished seeds.
-- Such a design is called best exactly when no listed rival has successes in a greater share of its slots.
+- Among listed designs that have a margin and the same number of nodes, one is called best exactly when none has a higher success rate. The rates are compared as exact fractions.
 
 **Checked at every save:**
-- A run's configuration never changes, and nor do its counts once it has them. This is what ties an outcome to the run that asked for it, since no proof follows a job through the queues.
-- A job's run was queued, and hadn't finished yet. The proofs about a sweep's runs rely on this check.
+- A run's configuration never changes, and nor do its counts once it has them. This is what keeps a run from getting another configuration's counts, since no proof follows a job through the queues.
+- Simulated counts go only to a run that was queued, and hasn't finished yet. The proofs about a sweep's runs rely on this check.
 - A sweep has no more runs than it says, and a designer keeps at most 100,000.
 
 **Checked at every read:** a saved sweep or run is only opened for the designer who owns it. That trusts signing in, and doesn't cover ids, numbers of rows or the index of finished runs' configurations. Only src/state.stet can search that index, and it looks only among the designer's own runs.
