@@ -51,3 +51,26 @@ I saw no wrong count, verdict or reuse, no lost result and no leak. There was no
 ### What the claims permit
 - `designs.compare` could list nothing, or give a design the wrong seeds, any margin, or `close` for `behind`. README.md says that those are only tested, and my model agreed with the program.
 - The claims on which runs are reused and on what deleting leaves alone are about `submit`, `record` and `delete`, and not about their callers. A route could delete the wrong one of a designer's sweeps, or a second one, with every claim still true. README.md called these proved for every route and job.
+
+## 2027-01-07: a third review, of what the second didn't try
+The code is as the second review saw it, so its bug is still open. I read the spec, the last three tickets, the code and the claims, and ran the built server on four cores, and once on one. I tried:
+- the settings in README.md, forms sent from other origins, and a stream after signing out (it ended in 28 s)
+- seeds at both ends of their range, odd numbers in JSON and the form, odd ceilings through the page's links and forms, and one idempotency key with another body, route and designer
+- a disk that refused writes for a minute during a sweep of 10,000, and about 680 deletes that failed during their sweeps' runs. Every sweep finished, and the first had the counts that another account got
+- 2.1 million runs among 21 designers (3 s to restart), 20 of them leaving through five kills, and a memory limit of 128 MB (503 until sweeps were deleted)
+- 400 rounds of submitting and deleting 10,000 runs (memory stayed level), and 40 callers reading the page of 100,000 runs (none refused, and a colleague's run took 0.1 s)
+- twelve shapes of configuration, single runs beside 1 to 63 colleagues with cheap and costly shapes, and 504 runs of 65,535 nodes
+
+I saw no wrong count, lost result or leak. There was no browser, so I read the page's script and didn't run it.
+
+### Bugs
+1. **Beside 48 busy colleagues, a designer gets one run at a time, so a tiny run waits for the whole of a long one.** Have 48 colleagues each submit 4 nodes, 4 slots, the window 0-3 and a billion frames, with seeds 1 to 8. Ann submits one such run, and a second later a single run of 100 frames. That should finish at once. NOTES.md has a run wait once its designer has 8 in progress or the server has 512, and here those are at most 1 and 385. Rule 5 also holds up to 63 colleagues. Instead it took 66 s, and ended only after her long run had. With other long runs, it took 0.02 s beside 47 colleagues, and beside 48, 55 and 63 it was still waiting after 10 s, and finished as soon as she deleted her long run. NOTES.md does let a single run wait its turn behind its designer's own sweeps, but here it's the colleagues who make it wait. A designer with nothing else running isn't held up, and nothing is lost.
+
+### For the owner to decide
+1. **README.md's own example, `HOSTS=lab.example.com`, doesn't start.** The server exits with "Session cookies would be sent unencrypted". That's the library's way of starting, so I don't count it as a bug, and its documentation says that a `HOST` that other machines can reach is refused too. It started with `STET_BEHIND_PROXY` set to `https`, `http` or `none`, as the message suggests, but README.md never mentions that setting. So serving a team takes a choice that isn't written down: a proxy with TLS, or passwords and sessions sent in the clear.
+2. **Turns are measured in steps, and a step can take 20 times as long in one shape as in another.** A run of 20 nodes and 1,024 slots took 0.37 s alone, 1.2 s beside one colleague's sweep of 4 nodes and 4 slots, and 2.5 s beside one of 1 node and 1 slot. A like run took 0.29 s alone and 23 s beside 63 sweeps of that last shape, where an equal share of four cores would take about 5 s. The test of taking turns gives every slice the same time, so it can't show this.
+3. **Typing the rate that the page shows, as the ceiling, can leave that design out.** Run 4 nodes, with 4 and 8 slots, windows 0-0, 0-3, 0-4 and 0-7, 100 frames and seeds 1..4. With a ceiling of 30, the best is 4 slots with 0-7, shown at 27.74% of busy slots. With 27.74 it goes, since its rate is 27.7435%, and the design that was behind is called best. NOTES.md compares the rate "as it's reported", which is true of the API and the file, but not of the page's rounding.
+4. **The form, sent twice, makes two sweeps.** A double click on Run could do that. The designs are unaffected, but a run whose twin hasn't finished is simulated again, and both count toward the limit.
+
+### What the claims permit
+- No claim covers the queue of jobs, as README.md says, and the bug is there. The test with 63 colleagues gives the single run's designer nothing else to run.
