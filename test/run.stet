@@ -116,6 +116,36 @@ fn compare_the_most_designs(designer: Designer) {
   designer.check_is_quick("/?view=designs&ceiling=100", "Designs 1 to 200 of 100000")
 }
 
+// Four nodes in four slots.
+fn four_nodes(frames: Int, seed: Int) -> Config {
+  Config { nodes: 4, slots_per_frame: 4, backoff_min: 0, backoff_max: 3, frames, seed }
+}
+
+fn Designer.start_long_runs(self, runs: Int) -> Text {
+  @submit(List.filled_by(runs, at => four_nodes(1_000_000_000, at + 1)))
+}
+
+// Ann has some long runs, and each colleague has eight. Her tiny run waits for none of them.
+fn run_in_a_crowd(ann: Designer, crowd: [Designer]) {
+  var long = List<(Designer, Text)>()
+  for (colleagues, own, seed, counts) in [
+    (crowd[..48], 1, 100, ",155,111,134,"),
+    (crowd[48..], 6, 101, ",181,99,120,"),
+  ] {
+    for colleague in colleagues { long.push((colleague, colleague.start_long_runs(8))) }
+    long.push((ann, ann.start_long_runs(own)))
+    _ = tasks.sleep(1s)
+    tiny = ann.submit([four_nodes(100, seed)])
+    ann.await_sweep(tiny, 5s)
+    if not ann.results(tiny).contains(counts) { panic("the tiny run lacks {counts}") }
+  }
+
+  for (designer, id) in long {
+    if designer.sweep(id).finished > 0 { panic("Ann waited for a long run") }
+    _ = designer.call("DELETE", "/sweeps/{id}")
+  }
+}
+
 fn main() {
   url = settings.url("URL") else panic("URL isn't set")
   api = web.Client { site: web.site(url) }
@@ -147,6 +177,9 @@ fn main() {
   // Deleting a sweep stops its runs, which would otherwise hold up Ann's next one.
   for at, designer in busy { _ = designer.call("DELETE", "/sweeps/{endless[at]}") }
   ann.await_sweep(ann.submit([config(100, 1)]), 10s)
+
+  crowd = List.filled_by(63, number => sign_up(api, "colleague{number}"))
+  run_in_a_crowd(ann, crowd)
 
   eve = sign_up(api, "eve")
   reuse_among_the_most_runs(eve)
