@@ -113,6 +113,35 @@ test "a single run takes turns with each colleague, and not with each of their r
   })
 }
 
+// Whether a new run of one frame finishes within a few turns of each of 64 designers.
+fn gets_a_place(designer: TestClient, seed: Int) -> Bool {
+  id = submit(designer, [Config { ..small_config(seed), frames: 1 }]).text_at("id")
+  becomes_true(slice_time * 64 * 3, () => finished_runs(designer, id) == 1)
+}
+
+// This tries each of a designer's eight places, and each number of runs in progress up to 511.
+test "each of 64 designers gets eight runs in progress, however many the others have" {
+  set_time_limit(5m)
+  scenarios.run(slow_server.main, () => {
+    designers = List.filled_by(64, number => sign_up("designer{number}"))
+    eighths = designers.map(designer => {
+      long = List.filled_by(8, place => {
+        expect gets_a_place(designer, seed: place)
+        start_long_runs(designer, 1)
+      })
+
+      copy long[7]
+    })
+
+    // Those who came first are no worse off, now that everyone is busy.
+    for at, designer in designers {
+      expect designer.delete("/sweeps/{eighths[at]}").status() == 204
+      expect gets_a_place(designer, seed: 8)
+      _ = start_long_runs(designer, 1)
+    }
+  })
+}
+
 test "a designer's ninth run waits, until deleting a sweep stops one of the eight" {
   scenarios.run(slow_server.main, () => {
     ann = sign_up("ann")
