@@ -19,7 +19,13 @@ import ./sweeps { RunJob, RunJobs }
 pub locked port Slices = work_queue.Queue<Simulation, Simulation>
 
 const steps_per_slice = 4_000_000
-const max_runs_in_progress = 512
+
+const runs_per_designer = 8
+const busy_designers = 64
+
+// The job queue keeps a quarter of its places for designers who have nothing in progress, so the
+// busy ones' runs have to fit in the rest.
+const max_runs_in_progress = (busy_designers * runs_per_designer * 4).ceil_div(3)
 
 // A run in progress has one slice waiting at most, so this never fills.
 pub const slice_capacity = 2 * max_runs_in_progress
@@ -30,7 +36,7 @@ const job_options = jobs.Options {
   try_timeout: forever,
   limits: tasks.Limits {},
   max_concurrent: max_runs_in_progress,
-  max_concurrent_per_owner: 8,
+  max_concurrent_per_owner: runs_per_designer,
 }
 
 pub fn run_in_background(

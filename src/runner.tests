@@ -93,7 +93,7 @@ fn start_long_runs(designer: TestClient, runs: Int) -> Text {
   submit(designer, List.filled(runs, Config { ..small_config(1), frames: 1_000_000 })).text_at("id")
 }
 
-// The 512 runs that may be in progress are eight each for 64 designers, and Bo is one of them.
+// There's room for eight runs each of 64 designers, and Bo is one of them.
 test "a single run takes turns with each colleague, and not with each of their runs" {
   colleagues = each(1, 2, 8, 63)
   scenarios.run(slow_server.main, () => {
@@ -113,10 +113,12 @@ test "a single run takes turns with each colleague, and not with each of their r
   })
 }
 
-// Whether a new run of one frame finishes within a few turns of each of 64 designers.
+// Whether a new run of one frame finishes in time. A designer's eight runs share their turns, so it
+// may take eight rounds for a deleted run to stop, and eight more for the new one to get a turn.
 fn gets_a_place(designer: TestClient, seed: Int) -> Bool {
   id = submit(designer, [Config { ..small_config(seed), frames: 1 }]).text_at("id")
-  becomes_true(slice_time * 64 * 3, () => finished_runs(designer, id) == 1)
+  round = slice_time * (1 + 64.ceil_div(cores.count()))
+  becomes_true(round * 16, () => finished_runs(designer, id) == 1)
 }
 
 // This tries each of a designer's eight places, and each number of runs in progress up to 511.
