@@ -146,6 +146,61 @@ fn run_in_a_crowd(ann: Designer, crowd: [Designer]) {
   }
 }
 
+// A step of the first takes far less time than one of the others.
+const shapes: List<Config> = [
+  Config {
+    nodes: 20,
+    slots_per_frame: 1024,
+    backoff_min: 0,
+    backoff_max: 1023,
+    frames: 9_000_000,
+    seed: 0,
+  },
+  four_nodes(1_000_000_000, 0),
+  Config {
+    nodes: 1,
+    slots_per_frame: 1,
+    backoff_min: 0,
+    backoff_max: 0,
+    frames: 1_000_000_000,
+    seed: 0,
+  },
+  Config {
+    nodes: 65_535,
+    slots_per_frame: 1,
+    backoff_min: 0,
+    backoff_max: 1,
+    frames: 150_000,
+    seed: 0,
+  },
+]
+
+// How long Ann's run takes while each colleague has eight long runs of this shape.
+fn time_beside(shape: Config, ann: Designer, colleagues: [Designer]) -> Duration {
+  runs = List.filled_by(8, seed => Config { ..shape, seed })
+  long = colleagues.map(colleague => colleague.submit(runs))
+  asked = Clock.monotonic()
+  id = ann.submit([Config { ..shapes[0], frames: 1_000_000 }])
+  ann.await_sweep(id, 1m)
+  took = Clock.monotonic() - asked
+
+  _ = ann.call("DELETE", "/sweeps/{id}")  // so that it isn't reused
+  for at, colleague in colleagues { _ = colleague.call("DELETE", "/sweeps/{long[at]}") }
+  took
+}
+
+// Fails if one shape makes Ann's run take over twice as long as another. The other scripts share
+// the machine, so this may try three times.
+fn share_time_with_any_shape(ann: Designer, colleagues: [Designer]) {
+  for _ in 0..3 {
+    times = shapes.map(shape => time_beside(shape, ann, colleagues))
+    Log.line("Ann's run took {times}")
+    if times.all(one => times.all(other => one <= other * 2)) { return }
+  }
+
+  panic("Ann's time depends on what her colleagues simulate")
+}
+
 fn main() {
   url = settings.url("URL") else panic("URL isn't set")
   api = web.Client { site: web.site(url) }
@@ -179,6 +234,7 @@ fn main() {
   ann.await_sweep(ann.submit([config(100, 1)]), 10s)
 
   crowd = List.filled_by(63, number => sign_up(api, "colleague{number}"))
+  share_time_with_any_shape(ann, crowd[..3])
   run_in_a_crowd(ann, crowd)
 
   eve = sign_up(api, "eve")
