@@ -4,6 +4,7 @@ import server/scenarios {
   wait,
 }
 import ./configuration { Config }
+import ./costly_server
 import ./main
 import ./scenes { finished_runs, run_sweep, sign_up, small_config, start_sweep, submit }
 import ./slow_server { max_jobs, slice_time }
@@ -110,6 +111,31 @@ test "a single run takes turns with each colleague, and not with each of their r
     // colleague's.
     wait(slice_time * frames * (2 + colleagues.ceil_div(cores.count())))
     expect finished_runs(bo, single) == 1
+  })
+}
+
+// On the costly server, this takes about as long as it's asked to, at this cost for each step.
+fn run_lasting(time: Duration, nanoseconds: Int) -> Config {
+  frames = time.micros() * 1000 / (nanoseconds * 10_000)
+  Config { ..small_config(nanoseconds), nodes: 1, slots_per_frame: 9999, frames }
+}
+
+test "busy designers get about equal time, whatever a step of each one's runs costs" {
+  (own_cost, their_cost) = (each(2, 16), each(2, 5, 16))
+  set_time_limit(5m)
+  scenarios.run(costly_server.main, () => {
+    workers = cores.count()
+    for number in 1..2 * workers {
+      _ = submit(sign_up("colleague{number}"), List.filled(8, run_lasting(10s, their_cost)))
+    }
+
+    // There are two designers to a worker, so Ann's 400 ms of work should take about 800.
+    ann = sign_up("ann")
+    id = submit(ann, List.filled(8, run_lasting(50ms, own_cost))).text_at("id")
+    wait(600ms)
+    expect finished_runs(ann, id) < 8
+    wait(600ms)
+    expect finished_runs(ann, id) == 8
   })
 }
 
