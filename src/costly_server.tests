@@ -8,8 +8,8 @@ import ./sweeps
 
 pub fn main() { real.serve(costly_slice, sweeps.default_max_jobs) }
 
-fn costly_slice(progress: Simulation) -> Simulation {
-  next = runner.run_slice(progress)
+fn costly_slice(progress: Simulation, frames: Size) -> Simulation {
+  next = runner.run_slice(progress, frames)
   steps = (next.frames_done - progress.frames_done) * next.config.steps_per_frame()
   _ = tasks.sleep(1us * (steps * next.config.seed / 1000))
   next

@@ -56,7 +56,10 @@ fn main() { serve(runner.run_slice, sweeps.default_max_jobs) }
 // HOSTS lists the names that the server answers to, and DATA is the folder for its data.
 // `run_slice` is what a worker does, which a test replaces with one that takes simulated time.
 // `max_jobs` is how many jobs a designer may have, which a test lowers.
-pub fn serve(run_slice: concurrent fn(Simulation) -> Simulation fails error.Error, max_jobs: Int) {
+pub fn serve(
+  run_slice: concurrent fn(Simulation, Size) -> Simulation fails error.Error,
+  max_jobs: Int,
+) {
   system.private_file_modes()  // so that this machine's other users can't read what it saves
   host = settings.host("HOST") else "127.0.0.1"
   port = settings.port("PORT") else 8080

@@ -11,14 +11,16 @@ import tasks
 import server/http
 import server/jobs { Queue }
 import server/work_queue
+import ./pacing
 import ./simulation { Outcome, Simulation }
 import ./state { database }
 import ./sweeps { RunJob, RunJobs }
 
-// A worker is given a simulation, and returns it one slice further on.
-pub locked port Slices = work_queue.Queue<Simulation, Simulation>
+// A simulation, and how many frames its next slice has.
+pub data Paced { progress: Simulation, frames: Size }
 
-const steps_per_slice = 4_000_000
+// A worker is given a simulation, and returns it one slice further on.
+pub locked port Slices = work_queue.Queue<Paced, Paced>
 
 const runs_per_designer = 8
 const busy_designers = 64
@@ -41,11 +43,13 @@ const job_options = jobs.Options {
 
 pub fn run_in_background(
   edit router: http.Router<Text>,
-  work: concurrent fn(Simulation) -> Simulation fails error.Error,
+  work: concurrent fn(Simulation, Size) -> Simulation fails error.Error,
 ) {
   from work
 
-  router.background(() => tasks.each_index(cores.count(), _ => work_queue.worker(Slices, work)))
+  router.background(() => tasks.each_index(cores.count(), _ => {
+    work_queue.worker(Slices, run => take_turn(run, work))
+  }))
 
   database.background(edit router, operator => {
     RunJobs {}.run(
@@ -64,30 +68,36 @@ pub fn run_in_background(
 // Returns none if the run's sweep is deleted first.
 fn simulate_run(job: RunJob) -> Outcome? {
   runtime.set_tenant(tenant_number(job.designer))
-  var progress = Simulation(job.config)
-  while not progress.is_finished() {
+  var run = Paced { progress: Simulation(job.config), frames: pacing.first_frames(job.config) }
+  while not run.progress.is_finished() {
     if not database.state().sweeps.has((job.designer, job.sweep)) { return none }
-    progress = work_queue.call(Slices, progress)
+    run = work_queue.call(Slices, run)
   }
 
-  progress.outcome()
+  run.progress.outcome()
 }
 
 // The work queue tells designers apart by a number, which mustn't be 0.
 fn tenant_number(designer: Str) -> Int { Int(sha256.sha256(designer).load_le64(0) >> 2) + 1 }
 
-pub fn run_slice(progress: Simulation) -> Simulation {
-  advanced = cores.compute(() => after_slice(progress))
+// The worker times the slice, since the wait for a turn mustn't count.
+fn take_turn(run: Paced, work: fn(Simulation, Size) -> Simulation fails error.Error) -> Paced {
+  started = Clock.monotonic()
+  progress = work(run.progress, run.frames)
+  took = Clock.monotonic() - started
+  frames = pacing.next_frames(progress.config, run.frames, took)
+  Paced { progress, frames }
+}
+
+pub fn run_slice(progress: Simulation, frames: Size) -> Simulation {
+  advanced = cores.compute(() => after_slice(progress, frames))
   advanced else fail error.unavailable("the run was interrupted")
 }
 
-fn after_slice(take progress: Simulation) -> Simulation {
-  // A slice always gets somewhere, and is never long.
-  claim progress.is_finished() or result.frames_done > progress.frames_done
-  claim (result.frames_done - progress.frames_done) * progress.config.steps_per_frame()
-    <= steps_per_slice
+fn after_slice(take progress: Simulation, frames: Size) -> Simulation {
+  claim result.frames_done == min(progress.frames_done + frames, progress.config.frames)
   claim result.config == progress.config
 
-  progress.advance(steps_per_slice / progress.config.steps_per_frame())
+  progress.advance(frames)
   progress
 }

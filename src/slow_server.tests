@@ -11,7 +11,7 @@ pub const max_jobs = 100
 // A scene only restarts a server afresh if its function has this name.
 pub fn main() { real.serve(slow_slice, max_jobs) }
 
-fn slow_slice(progress: Simulation) -> Simulation {
+fn slow_slice(progress: Simulation, _frames: Size) -> Simulation {
   _ = tasks.sleep(slice_time)
   var next = copy progress
   next.advance(1)
