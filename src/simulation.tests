@@ -1,3 +1,5 @@
+import sim
+
 fn counts_for(config: Config) -> Counts {
   var simulation = Simulation(config)
   simulation.advance(config.frames)
@@ -93,4 +95,11 @@ test "a configuration and a seed give the counts that they always have" {
     == Counts { successes: 5700, collisions: 1956, idle: 8344 }
   expect counts_for(config_of(30, 8, (2, 40), 500, seed: -7))
     == Counts { successes: 1456, collisions: 1313, idle: 1231 }
+}
+
+// The workers share the heap, so a run that used it for every frame would slow all the others.
+test "a slice of many frames asks no more of the heap than a slice of one" (small: Small) {
+  config = Config { ..small.config(), frames: 100 }
+  var short = Simulation(config), long = Simulation(config)
+  expect sim.bytes_allocated(() => long.advance(100)) == sim.bytes_allocated(() => short.advance(1))
 }
