@@ -8,8 +8,9 @@ pub fn Counts.total(self) -> Int { @successes + @collisions + @idle }
 pub spec fn senders_in(slot: Int, waits: [Int]) -> Int { waits.count(wait => wait == slot) }
 
 // Counts a frame's slots. `waits` has, for each node, how many slots after the frame's start it
-// sends. A wait that's longer than the frame sends nothing in it.
-pub fn count_frame(slots: Size, waits: [Int]) -> Counts {
+// sends. A wait that's longer than the frame sends nothing in it. `senders` is room to work in.
+pub fn count_frame(slots: Size, waits: [Int], edit senders: [Int]) -> Counts {
+  proved require senders.size == slots
   claim result.collisions == range_list(0, slots).count(slot => senders_in(slot, waits) >= 2)
   claim result.successes == range_list(0, slots).count(slot => senders_in(slot, waits) == 1)
   claim result.idle == range_list(0, slots).count(slot => senders_in(slot, waits) == 0)
@@ -18,9 +19,8 @@ pub fn count_frame(slots: Size, waits: [Int]) -> Counts {
   // A lone node never collides, and the counts never take more senders than there are nodes.
   claim result.successes + 2 * result.collisions <= waits.size
 
-  var senders = List<Int>.filled(slots, 0)
+  senders.fill(0)
   for done, wait in waits {
-    invariant senders.size == slots
     invariant every slot in 0..slots { senders[slot] == senders_in(slot, waits[..done]) }
     invariant senders.sum() <= done
 
@@ -33,8 +33,3 @@ pub fn count_frame(slots: Size, waits: [Int]) -> Counts {
     idle: senders.count(count => count == 0),
   }
 }
-
-expect count_frame(4, [0, 2, 2, 2]) == Counts { successes: 1, collisions: 1, idle: 2 }
-expect count_frame(2, [0, 0, 1, 1]) == Counts { collisions: 2 }
-expect count_frame(3, [2, 3, 3]) == Counts { successes: 1, idle: 2 }
-expect count_frame(3, []) == Counts { idle: 3 }

@@ -73,8 +73,10 @@ pub fn Simulation.advance(edit self, frames: Size) uses nothing {
   claim @config == old @config
   claim @frames_done == min(old @frames_done + frames, @config.frames)
 
+  // The frames share this, since workers that use the heap in every frame slow each other down.
+  var senders = List<Int>.filled(@config.slots_per_frame, 0)
   for _ in 0..min(frames, @config.frames - @frames_done) {
-    @network = after_frame(@config, proof_only(@frames_done), @network)
+    @network = after_frame(@config, proof_only(@frames_done), @network, edit senders)
     @frames_done += 1
   }
 }
@@ -83,7 +85,13 @@ fn at_start(config: Config) -> Network {
   Network { rng: random.new(config.seed), waits: List.filled(config.nodes, -1), counts: Counts {} }
 }
 
-fn after_frame(config: Config, frame: ProofOnly<Size>, take network: Network) -> Network {
+fn after_frame(
+  config: Config,
+  frame: ProofOnly<Size>,
+  take network: Network,
+  edit senders: [Int],
+) -> Network {
+  proved require senders.size == config.slots_per_frame
   proved require are_counts_after(config, frame, network.counts)
   proved require follows(config, beacons_of(config, frame), frame, network.rng, network.waits)
   claim are_counts_after(config, frame + 1, result.counts)
@@ -95,7 +103,7 @@ fn after_frame(config: Config, frame: ProofOnly<Size>, take network: Network) ->
 
   slots = config.slots_per_frame
   draw_backoffs(config, frame, edit network.rng, edit network.waits)
-  counted = channel.count_frame(slots, network.waits)
+  counted = channel.count_frame(slots, network.waits, edit senders)
   proof counts_of_one_more_frame(config, frame, network.rng, network.waits)
   for edit wait in network.waits { wait -= slots }
 
