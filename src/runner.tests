@@ -114,6 +114,38 @@ test "a single run takes turns with each colleague, and not with each of their r
   })
 }
 
+test "busy designers get about equal time, however many runs each one has" {
+  (own_runs, their_runs) = (each(1, 2, 8), each(1, 3, 8))
+  scenarios.run(slow_server.main, () => {
+    for number in 1..4 * cores.count() {
+      _ = start_long_runs(sign_up("colleague{number}"), their_runs)
+    }
+
+    // There are four designers to a worker, so Ann's 80 slices should take as long as 320.
+    ann = sign_up("ann")
+    config = Config { ..small_config(1), frames: 80 / own_runs }
+    id = submit(ann, List.filled(own_runs, config)).text_at("id")
+    wait(slice_time * 280)
+    expect finished_runs(ann, id) < own_runs
+    wait(slice_time * 80)
+    expect finished_runs(ann, id) == own_runs
+  })
+}
+
+test "a sweep uses each worker that no colleague needs" {
+  scenarios.run(slow_server.main, () => {
+    (ann, workers) = (sign_up("ann"), cores.count())
+    expect 2 <= workers <= 8
+    for colleagues in 0..workers {
+      config = Config { ..small_config(colleagues), frames: 30 }
+      id = submit(ann, List.filled(8, config)).text_at("id")
+      wait(slice_time * (30 + 8 * 30 / (workers - colleagues)))
+      expect finished_runs(ann, id) == 8
+      _ = start_long_runs(sign_up("colleague{colleagues}"), 1)
+    }
+  })
+}
+
 // On the costly server, this takes about as long as it's asked to, at this cost for each step.
 fn run_lasting(time: Duration, nanoseconds: Int) -> Config {
   frames = time.micros() * 1000 / (nanoseconds * 10_000)
