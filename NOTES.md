@@ -8,7 +8,7 @@
 2. A slot is a collision exactly when two or more nodes send in it, a success when exactly one does, and idle otherwise.
 3. A run's three counts add up to its frames times its slots per frame.
 4. Every backoff is inside my window, and both of its ends can be drawn.
-5. A colleague's large sweep doesn't hold up my single run, so long as no more than 63 colleagues are busy.
+5. Up to 63 busy colleagues can't keep my run from starting, or take much more than their share of the time, whatever they run.
 6. A sweep that was accepted gets finished, even after a crash, and its results never change.
 7. Nobody else can see or change my sweeps.
 8. A refresh never moves my focus to a different link or button, above all to another sweep's Delete.
@@ -35,7 +35,7 @@
 - Deleting a sweep stops its runs, and deleting an account deletes its sweeps.
 - A sweep has up to 8 of its runs in the queue at a time, and if it's deleted, those stay until their turn comes. A sweep that would give its designer more than 200,000 there, if none of its runs were reused, is refused with 409.
 - Each designer has up to 8 runs in progress, and gets all 8 beside up to 63 busy colleagues. The server has up to 683, of which the last quarter are for designers who have none. Past that, a run waits for others to end, and a designer's runs begin in the order that they were queued.
-- Busy designers take turns of about 5 ms on the workers, however costly their configurations are to simulate. A run that ends during a turn gives up the rest of it.
+- Busy designers take turns of about 5 ms on the workers, however many runs they have and however costly those are to simulate. A designer's runs share their turns, and one run uses one worker at a time. A run's first turn is shorter, and it gives up the rest of its last, so a sweep of very short runs gets less than its share.
 - The page lists the 10 newest sweeps and any others that are being compared, and 200 runs or designs at a time. It refreshes at most once a second, and not while its tab is hidden.
 - A refresh keeps the designer's place, as it is when the new results are put in. Each table stays scrolled sideways as far as it was, or as far as it now can be, and the page doesn't scroll. Selected text may be lost.
 - After a refresh, the focus is on the link or button that does the same job for the same sweep or run, wherever its row has moved. If that's no longer shown, none has it. A focus outside the results stays there.

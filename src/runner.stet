@@ -2,7 +2,8 @@
 // - `RunJobs` is saved with the sweeps, so a run that a restart cuts short begins again, and comes
 //   to the same counts. It has a few of each designer's runs in progress at a time.
 // - `Slices` shares the workers among those runs, a few milliseconds at a time, with designers
-//   taking turns. So nobody waits for someone else's long run to end.
+//   taking turns. So nobody waits for someone else's long run to end. pacing.stet makes the turns
+//   equally long, and shares.stet gives each designer equally many.
 import cores
 import error
 import runtime
@@ -12,6 +13,7 @@ import server/http
 import server/jobs { Queue }
 import server/work_queue
 import ./pacing
+import ./shares { Busy, BusyDesigners }
 import ./simulation { Outcome, Simulation }
 import ./state { database }
 import ./sweeps { RunJob, RunJobs }
@@ -52,26 +54,29 @@ pub fn run_in_background(
   }))
 
   database.background(edit router, operator => {
-    RunJobs {}.run(
-      database,
-      :exact,
-      job => simulate_run(job.value),
-      (state, tx, job, outcome) => {
-        tx.act_for(operator, job.designer)
-        if outcome is some(found) { sweeps.record(edit state, edit tx, job, found) }
-      },
-      job_options,
-    )
+    with Busy = BusyDesigners() {
+      RunJobs {}.run(
+        database,
+        :exact,
+        job => simulate_run(job.value),
+        (state, tx, job, outcome) => {
+          tx.act_for(operator, job.designer)
+          if outcome is some(found) { sweeps.record(edit state, edit tx, job, found) }
+        },
+        job_options,
+      )
+    }
   })
 }
 
 // Returns none if the run's sweep is deleted first.
 fn simulate_run(job: RunJob) -> Outcome? {
   runtime.set_tenant(tenant_number(job.designer))
+  busy = Busy.add_run(job.designer)
   var run = Paced { progress: Simulation(job.config), frames: pacing.first_frames(job.config) }
   while not run.progress.is_finished() {
     if not database.state().sweeps.has((job.designer, job.sweep)) { return none }
-    run = work_queue.call(Slices, run)
+    run = busy.within_share(() => work_queue.call(Slices, run))
   }
 
   run.progress.outcome()
