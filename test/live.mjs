@@ -74,6 +74,20 @@ async function openPage(ann, path = "/") {
   return tab;
 }
 
+// Runs a sweep, and returns its id.
+async function runAll(ann, configurations) {
+  const id = await startSweep(ann, configurations);
+  await untilFinished(ann, id, configurations.length);
+  return id;
+}
+
+const design = (nodes, slots_per_frame, backoff_max, frames, seeds) =>
+  seeds.map((seed) => ({ nodes, slots_per_frame, backoff_min: 0, backoff_max, frames, seed }));
+
+// The text of these cells, in each row of the runs or designs.
+const cellsIn = (tab, columns) =>
+  tab.runRows.map((row) => columns.map((at) => row.children[at].textContent.trim()).join(" "));
+
 const firstIn = (element, selector) => element.querySelectorAll(selector)[0];
 
 function assertFocus(tab, expected) {
@@ -384,6 +398,19 @@ const tests = {
     assert.ok(tab.shows("Designs 1 to 2 of 2"));
     assertFocus(tab, ceiling());
     assert.equal(ceiling().value, "25");
+    return tab;
+  },
+
+  async "an exact rate of busy slots stays as it is, and the least shows as 0.01%"(ann) {
+    await runAll(ann, [...design(4, 4, 7, 100, [1064]), ...design(2, 65_535, 65_534, 20_000, [1, 5])]);
+    for (const [ceiling, nodes] of [["28.00", ["2", "4"]], ["0.01", ["2"]]]) {
+      const designs = await Tab.open(ann, `/?view=designs&ceiling=${ceiling}`);
+      assert.deepEqual(cellsIn(designs, [0]), nodes);
+      designs.close();
+    }
+
+    const tab = await openPage(ann);
+    assert.deepEqual(cellsIn(tab, [10]), ["28.00%", "0.00%", "0.01%"]);
     return tab;
   },
 

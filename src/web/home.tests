@@ -472,6 +472,41 @@ test "a ceiling that's set on the page narrows its designs and its file" {
   })
 }
 
+// Each design's slots per frame, window, rate of busy slots and verdict.
+fn designs_in(page: Reply) -> List<Text> {
+  table_in(page.body, "Designs")
+    .map(row => "{row["Slots per frame"]} {row["Backoff"]} {row["Of busy slots"]} {row["Verdict"]}")
+}
+
+// The ticket's sweeps H and J. Its K is too long for a scene, so test/live.mjs has that.
+fn sweep_h() -> List<Config> { design(4, 4, (0, 7), [1, 2, 3, 4]) }
+fn sweep_j() -> List<Config> { design(4, 8, (0, 7), [1, 2, 3, 4]) }
+
+test "typing the best design's rate of busy slots as the ceiling keeps it" {
+  scenarios.run(main.main, () => {
+    cat = sign_up("cat")
+    for configs in [sweep_h(), sweep_j()] { _ = run_sweep(cat, configs) }
+
+    page = cat.get("/?view=designs")
+    both: List<Text> = ["4 0–7 27.75% Best", "8 0–7 19.29% Behind"]
+    expect designs_in(page) == both and page.contains("rounded up")
+    expect column_in(page, "Designs", "Collision rate, of all slots") == "14.06%, 7.97%"
+    expect designs_in(cat.get(with_ceiling(page, "27.75"))) == both
+    expect designs_in(cat.get(with_ceiling(page, "27.74"))) == ["8 0–7 19.29% Best"]
+    expect cat.get("/designs").json_at("designs.0.busy_collision_rate") == "{225.0 / 811.0}"
+  })
+}
+
+test "a run's rate of busy slots is rounded up too" {
+  scenarios.run(main.main, () => {
+    cat = sign_up("cat")
+    _ = run_sweep(cat, sweep_h())
+    page = cat.get("/")
+    expect column_in(page, "Runs", "Of busy slots") == "28.72%, 26.61%, 27.10%, 28.58%"
+    expect page.contains("rounded up")
+  })
+}
+
 test "a bad ceiling comes back as it was typed, and can be mended" {
   scenarios.run(main.main, () => {
     ann = sign_up("ann")
