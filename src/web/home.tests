@@ -507,6 +507,29 @@ test "a run's rate of busy slots is rounded up too" {
   })
 }
 
+type Few = Int where 1 <= it <= 12
+data Drawn { nodes: Few, slots: Few, high: Few, seeds: Few }
+
+test "a design's rate of busy slots, as it's shown, is the lowest ceiling in hundredths to keep it" (
+  drawn: Drawn,
+) {
+  scenarios.run(main.main, () => {
+    ann = sign_up("ann")
+    seeds = List.filled_by(drawn.seeds, seed => seed)
+    _ = run_sweep(ann, design(drawn.nodes, drawn.slots, (0, drawn.high), seeds))
+
+    page = ann.get("/?view=designs")
+    shown = column_in(page, "Designs", "Of busy slots")
+    expect ann.get(with_ceiling(page, shown)).contains("Designs 1 to 1 of 1")
+
+    hundredths = shown.replace(".", "").trim_suffix("%").to_int() else panic("{shown} isn't a rate")
+    if hundredths > 0 {
+      lower = ann.get(with_ceiling(page, "{hundredths - 1}e-2"))
+      expect lower.contains("Every design is above the ceiling.")
+    }
+  })
+}
+
 test "a bad ceiling comes back as it was typed, and can be mended" {
   scenarios.run(main.main, () => {
     ann = sign_up("ann")
