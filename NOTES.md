@@ -18,6 +18,7 @@
 12. No rival beats the success rate of a design that's called best.
 13. A reused run has exactly the counts that simulating it would give.
 14. Deleting one sweep takes nothing from another that reused its runs.
+15. Typing a design's rate of busy slots, as the page shows it, as the ceiling never leaves that design out.
 
 ## Other rules
 - A node with no beacon waiting draws a backoff as a frame starts, and a backoff of 0 sends in that frame's first slot. A longer wait than the frame carries on into the next frames. The node draws again at the start of the frame after the one that it sent in, and never repeats a beacon that collided.
@@ -46,6 +47,7 @@
 - Designs are listed by fewest nodes, and then by highest success rate, with those that have none last. Ties go by slots per frame, the window's low end, its high end and frames, lowest first.
 - Success rates are compared as exact fractions, so two that print alike may not tie.
 - A ceiling leaves out each design whose busy collision rate, as it's reported, is above it, from `total` and the verdicts too. A design exactly at it, or with no such rate, stays. The API refuses anything but a number from 0 to 1 with 400, even an empty value.
+- In both views, the page rounds the rate of busy slots up to two decimals, and says so. An exact rate stays as it is, and the least above zero shows as 0.01%. Its other percentages are rounded to the nearest, and the API and the files round nothing.
 - The page takes the ceiling as a percentage, with or without a % sign, and blank means none. A bad value comes back as typed, with the reason, and no designs are shown until it's mended. If the ceiling leaves nothing, the page says so.
 - Switching between runs and designs keeps the chosen sweeps. Paging, choosing sweeps and downloading keep the ceiling. Running or deleting a sweep from the designs view returns to it, for all sweeps, with the same ceiling. A refresh never disturbs a ceiling that's being typed.
 - With 100,000 runs, the list of designs, its file and its page each answer within a second.

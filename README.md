@@ -15,7 +15,7 @@ A *design* is a configuration without its seed. To help in picking one, each des
 - `margin`, which is half the width of the success rate's 95% confidence interval. That takes two finished seeds.
 - `verdict`, among the designs that have the same number of nodes and a margin. It's `best` if none has a higher success rate, `close` if its interval reaches a best design's, so that the gap could be luck, and otherwise `behind`.
 
-A ceiling on the busy collision rate leaves out the designs that collide too much. NOTES.md has the exact rules.
+A ceiling on the busy collision rate leaves out the designs that collide too much. The page rounds that rate up, so typing it as it's shown keeps the design. NOTES.md has the exact rules.
 
 ## Running it
 
@@ -89,6 +89,7 @@ A configuration may have 1 to 65,535 nodes and slots per frame, up to a billion 
 - That each of 64 designers gets 8 runs in progress, however many the others have. That's in simulated time, and test/run.stet tries 48 and 63 colleagues on the built server.
 - That designers take turns, so that a single run gets its share beside the long sweeps of up to 63 colleagues. They get about equal time, however many runs each has and whatever a step of those costs, and no worker is left idle. That's in simulated time, and test/run.stet tries three colleagues with four shapes of run on the built server.
 - That a design's counts, rates and margin depend only on which seeds have finished. Those numbers, the order, the ceiling and the choice between `close` and `behind` are compared with a slow model. Student's t is compared with its exact series, and the margin is tried with the largest counts.
+- That a design's rate of busy slots, as the page shows it, is the lowest ceiling with two decimals that keeps it.
 - That the list of designs, its file and its page each answer within a second with 100,000 runs, which test/run.stet tries on the built server.
 - Reading requests and the forms, the reasons given for refusing them, and the rates, order, JSON, CSV and HTML that show the counts, including which heading each number is under.
 - That each change sends an event, and that the page then refreshes, keeping the focus on the same link or button and each table's sideways scroll, and leaving alone a ceiling that's being typed. test/live.sh runs the page's script in Node.js, against the built server and a stand-in for a browser, so no test sees the page drawn, or a real browser's focus and scrolling. It's skipped unless `nodejs` is on the PATH, or `NODE` names the program.

@@ -81,12 +81,12 @@ test "the page shows the chosen runs side by side" {
     waiting = start_sweep(ann, 1, first_seed: 2)
 
     all = ann.get("/")
-    for text in ["<td>282<td>99<td>419", "25.98%", "Nothing sent", "Not finished yet", "2 of 2"] {
+    for text in ["<td>282<td>99<td>419", "25.99%", "Nothing sent", "Not finished yet", "2 of 2"] {
       expect all.contains(text)
     }
 
     chosen = ann.get("/?sweep={done}&order=collision_rate")
-    expect chosen.contains("25.98%") and not chosen.contains("Not finished yet")
+    expect chosen.contains("25.99%") and not chosen.contains("Not finished yet")
     expect chosen.contains("/runs.csv?order=collision_rate&sweep={done}")
     expect chosen.contains("/?order=collision_rate&sweep={done}&sweep={waiting}")
 
@@ -211,7 +211,7 @@ test "each link that orders the runs does what its label says" {
     for (label, heading, column) in [
       ("Newest first", "Seed", "1, 2, 3"),
       ("Lowest rate of all slots", "Collision rate, of all slots", "0.00%, 1.00%, 12.38%"),
-      ("Lowest rate of busy slots", "Of busy slots", "25.98%, 100.00%, Nothing sent"),
+      ("Lowest rate of busy slots", "Of busy slots", "25.99%, 100.00%, Nothing sent"),
     ] {
       link = ann.get("/").body.split_text("<a href='").first_where(a => a.contains(">{label}</a>"))
         else panic("no link says {label}")
@@ -452,7 +452,7 @@ test "a ceiling that's set on the page narrows its designs and its file" {
     expect rows.map(row => "{row["Slots per frame"]} {row["Backoff"]} {row["Verdict"]}")
       == ["4 0–7 Best", "8 0–7 Behind"]
     expect rows[0]["Finished seeds"] == "4 of 4"
-    expect rows[0]["Of busy slots"] == "27.74%" and rows[0]["Margin"] == "±0.95%"
+    expect rows[0]["Of busy slots"] == "27.75%" and rows[0]["Margin"] == "±0.95%"
     expect page.contains(`name="ceiling" value="30"`)
 
     file = ann.get(link_in(page, "Download CSV")).body

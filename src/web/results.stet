@@ -41,6 +41,7 @@ pub fn render(state: State, viewer: Viewer, view: View, ceiling: Ceiling?, offse
 fn run_table(lines: [Line], view: View, offset: Size) -> Html {
   """
     {table_links(view, none, Order.all.map(order => order_link(order, view)))}
+    {rounding_note()}
     <div class="scroll" id="runs"><table>
       <tr><th>Sweep<th>Nodes<th>Slots per frame<th>Backoff<th>Frames<th>Seed<th>Successes
         <th>Collisions<th>Idle<th>Collision rate, of all slots<th>Of busy slots</tr>
@@ -59,6 +60,7 @@ fn design_table(lines: [designs.Line], view: View, ceiling: Ceiling?, offset: Si
     <p>Among designs with the same number of nodes and at least two finished seeds, the
       <b>best</b> has the highest success rate, one that's <b>close</b> is within the two designs'
       95% margins of it, so the gap could be luck, and the rest are <b>behind</b>.</p>
+    {rounding_note()}
     <div class="scroll" id="designs"><table>
       <tr><th>Nodes<th>Slots per frame<th>Backoff<th>Frames<th>Finished seeds<th>Success rate
         <th>Margin<th>Collision rate, of all slots<th>Of busy slots<th>Verdict</tr>
@@ -125,7 +127,7 @@ fn run_row(line: Line, view: View) -> Html {
       is (some(successes), some(collisions), some(idle)) {
     """
       <td>{successes.with_commas()}<td>{collisions.with_commas()}<td>{idle.with_commas()}
-      <td>{rate_bar(line.collision_rate)}<td>{rate_bar(line.busy_collision_rate)}
+      <td>{rate_bar(line.collision_rate, percent)}<td>{rate_bar(line.busy_collision_rate, percent_rounded_up)}
       """
   } else {
     "<td colspan='5'>Not finished yet"
@@ -150,8 +152,8 @@ fn design_row(line: designs.Line) -> Html {
   margin: Text = line.margin.map(share => "±{percent(share)}") else "–"
   outcome: Html = if line.finished_seeds > 0 {
     """
-      <td>{rate_bar(line.success_rate)}<td>{margin}<td>{rate_bar(line.collision_rate)}
-      <td>{rate_bar(line.busy_collision_rate)}<td>{verdict_label(line.verdict)}
+      <td>{rate_bar(line.success_rate, percent)}<td>{margin}<td>{rate_bar(line.collision_rate, percent)}
+      <td>{rate_bar(line.busy_collision_rate, percent_rounded_up)}<td>{verdict_label(line.verdict)}
       """
   } else {
     "<td colspan='5'>Not finished yet"
@@ -164,9 +166,9 @@ fn design_row(line: designs.Line) -> Html {
     """
 }
 
-fn rate_bar(rate: F64?) -> Html {
+fn rate_bar(rate: F64?, show: fn(F64) -> Text) -> Html {
   share = rate else return "Nothing sent"
-  "{percent(share)}<meter value='{share.to_fixed(4)}'></meter>"
+  "{show(share)}<meter value='{share.to_fixed(4)}'></meter>"
 }
 
 // A run that had any collision never shows as 0%.
@@ -175,6 +177,18 @@ fn percent(share: F64) -> Text {
 }
 
 expect percent(0.0) == "0.00%" and percent(0.000001) == "<0.01%" and percent(0.25) == "25.00%"
+
+// This is the lowest ceiling, to two decimals, that keeps a design with this rate. It compares as
+// the ceiling does, since `ceil` would raise an exact rate whose product comes out a little high.
+fn percent_rounded_up(share: F64) -> Text {
+  nearest = (share * 10_000.0).round()
+  hundredths = if share <= nearest / 10_000.0 { nearest } else { nearest + 1.0 }
+  "{(hundredths / 100.0).to_fixed(2)}%"
+}
+
+fn rounding_note() -> Html {
+  "<p>The rate of busy slots is rounded up to two decimals.</p>"
+}
 
 fn pager(total: Size, view: View, offset: Size) -> Html {
   end = min(offset + rows_per_page, total)

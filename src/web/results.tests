@@ -1,0 +1,18 @@
+fn shown_for(collisions: Int, busy: Int) -> Text {
+  percent_rounded_up(comparison.share(collisions, busy) else panic("some slots are busy"))
+}
+
+test "each exact rate stays as it is, and one collision more shows as the next" {
+  // The last gives a trillion busy slots, which takes hundreds of the longest runs.
+  scale = each(1, 3, 811, 100_000_000)
+  busy = 10_000 * scale
+  for hundredths in 0..=10_000 {
+    exact = "{hundredths / 100}.{(hundredths % 100).zero_pad(2)}%"
+    expect shown_for(hundredths * scale, busy) == exact
+    if hundredths > 0 {
+      expect shown_for((hundredths - 1) * scale + 1, busy) == exact
+    }
+  }
+}
+
+expect shown_for(225, 811) == "27.75%" and shown_for(1, 39_999) == "0.01%"
