@@ -414,6 +414,43 @@ const tests = {
     return tab;
   },
 
+  async "deleting chosen sweeps leaves the page, the others, and a ceiling that's being typed"(cat) {
+    const h = await runAll(cat, design(4, 4, 7, 100, [1, 2, 3, 4]));
+    const j = await runAll(cat, design(4, 8, 7, 100, [1, 2, 3, 4]));
+    await runAll(cat, [...design(4, 4, 7, 100, [1064]), ...design(2, 65_535, 65_534, 20, [1, 5])]);
+    const tab = await openPage(cat, `/?view=designs&ceiling=50&sweep=${h}&sweep=${j}`);
+    const ceiling = () =>
+      tab.document.querySelectorAll("input").find((field) => field.getAttribute("name") === "ceiling");
+    const link = (label) => tab.document.querySelectorAll("a").find((a) => a.textContent === label);
+    const follow = async (address) => (await cat(address)).text();
+    ceiling().focus();
+    ceiling().value = "25";
+
+    async function deleteUntilShown(id, notice) {
+      await deleteSweep(cat, id);
+      await untilTab(tab, "the page changes", () => tab.navigatedTo || tab.shows(notice));
+      assert.equal(tab.navigatedTo, null);
+      assertFocus(tab, ceiling());
+      assert.equal(ceiling().value, "25");
+    }
+
+    await deleteUntilShown(h, "A chosen sweep wasn't found");
+    assert.deepEqual(cellsIn(tab, [0, 1, 9]), ["4 8 Best"]);
+    assert.match(await follow(link("Download CSV").href), /^nodes.*\r\n4,8,0,7,100,4,4,.*\r\n$/);
+    assert.match(await follow(link("Runs").href), /Runs 1 to 4 of 4/);
+    const applied = ceiling().closest("form").querySelectorAll("input")
+      .map((field) => [field.getAttribute("name"), field.value ?? field.getAttribute("value")]);
+    assert.match(await follow(`/?${new URLSearchParams(applied)}`), /19.29%.*Designs 1 to 1 of 1/s);
+    for (const path of ["/runs", "/designs", "/runs.csv", "/designs.csv"]) {
+      assert.equal((await cat(`${path}?sweep=${h}&sweep=${j}`)).status, 404);
+    }
+
+    await deleteUntilShown(j, "No chosen sweep was found");
+    assert.ok(!tab.shows("Success rate") && !link("Download CSV"));
+    assert.match(await follow(link("All sweeps").href), /Designs 1 to 2 of 2/);
+    return tab;
+  },
+
   async "wherever the designer is, and whatever changes, a refresh keeps their place"(ann) {
     const noRuns = await (await ann("/")).text();
     let tab;
