@@ -1,7 +1,7 @@
 # Notes
 
 ## Open question
-- Should a colleague's finished runs be reused too? The ticket on reuse says to look among "the finished ones that are still saved", and doesn't say whose. But `reused`, or just a run that finishes at once, would tell me which configurations and seeds a colleague has tried, against rule 7. So only a designer's own runs are reused. Sharing them would take a change to rule 7.
+- Should the page's own Delete button keep my other chosen sweeps, and a ceiling that I've typed but not applied? Rule 16 says that deleting never takes those away, but the ticket on designs has that button return to all sweeps, with the ceiling that was applied. The fault behind rule 16 was a delete in another tab, so the button still does as it did.
 
 ## Rules that must always hold
 1. The same configuration and seed always give me the same counts.
@@ -19,13 +19,14 @@
 13. A reused run has exactly the counts that simulating it would give.
 14. Deleting one sweep takes nothing from another that reused its runs.
 15. Typing a design's rate of busy slots, as the page shows it, as the ceiling never leaves that design out.
+16. Deleting a sweep never takes away my page, my other chosen sweeps or a ceiling that I'm typing.
 
 ## Other rules
 - A node with no beacon waiting draws a backoff as a frame starts, and a backoff of 0 sends in that frame's first slot. A longer wait than the frame carries on into the next frames. The node draws again at the start of the frame after the one that it sent in, and never repeats a beacon that collided.
 - `collision_rate` is collisions over all slots. That flatters a narrow window, in which every beacon may collide while most slots stay idle. So `busy_collision_rate`, which is collisions over the slots in which anyone sent, is reported beside it.
 - Anyone who can reach the service may sign up, because it's for one team on its own network.
 - Each designer's sweeps are private. To share results, they pass on a CSV file, or a configuration and its seed.
-- As a sweep is accepted, each of its runs is reused if the designer still has a finished run, however old, with the same nodes, slots per frame, window, frames and seed. It's finished at once with those counts, wherever it comes in the sweep and however busy the workers are. The rest are simulated, even one whose twin is waiting or running.
+- As a sweep is accepted, each of its runs is reused if the designer still has a finished run, however old, with the same nodes, slots per frame, window, frames and seed. It's finished at once with those counts, wherever it comes in the sweep and however busy the workers are. The rest are simulated, even one whose twin is waiting or running. A colleague's runs are never reused.
 - A sweep's `reused` never changes, and is 0 if it was saved before runs were reused. `finished` includes those runs, from the 202 reply on. The page says "4 of 4, 2 reused", or just "4 of 4" if none was.
 - A retry with an idempotency key gets the first reply as it was, so that has no `reused` if it was given before runs were reused.
 - A reused run is otherwise like any other. It has its own row, counts toward the limits, and can be reused in turn. Reuse never gets a sweep past a limit, even if all of its runs match.
@@ -38,6 +39,8 @@
 - Each designer has up to 8 runs in progress, and gets all 8 beside up to 63 busy colleagues. The server has up to 683, of which the last quarter are for designers who have none. Past that, a run waits for others to end, and a designer's runs begin in the order that they were queued.
 - Busy designers take turns of about 5 ms on the workers, however many runs they have and however costly those are to simulate. A designer's runs share their turns, and one run uses one worker at a time. A run's first turn is shorter, and it gives up the rest of its last, so a sweep of very short runs gets less than its share.
 - The page lists the 10 newest sweeps and any others that are being compared, and 200 runs or designs at a time. It refreshes at most once a second, and not while its tab is hidden.
+- In both views, the page leaves out each chosen sweep that isn't there, from its download too, and says that one wasn't found. If none is left, it says so, shows no runs or designs, and offers All sweeps and no download. A colleague's sweep is treated as one that never existed. The API and the files answer 404.
+- Pressing Delete on a sweep that has already gone returns to the page as usual.
 - A refresh keeps the designer's place, as it is when the new results are put in. Each table stays scrolled sideways as far as it was, or as far as it now can be, and the page doesn't scroll. Selected text may be lost.
 - After a refresh, the focus is on the link or button that does the same job for the same sweep or run, wherever its row has moved. If that's no longer shown, none has it. A focus outside the results stays there.
 - A design is a configuration without its seed. A seed counts once, however often it's repeated, and is finished if any of its chosen runs is. A design's counts are summed over its finished seeds, and its rates are those of the sums. `success_rate` is successes over all slots.

@@ -92,4 +92,5 @@ A configuration may have 1 to 65,535 nodes and slots per frame, up to a billion 
 - That a design's rate of busy slots, as the page shows it, is the lowest ceiling with two decimals that keeps it.
 - That the list of designs, its file and its page each answer within a second with 100,000 runs, which test/run.stet tries on the built server.
 - Reading requests and the forms, the reasons given for refusing them, and the rates, order, JSON, CSV and HTML that show the counts, including which heading each number is under.
+- That the page shows the rest of the chosen sweeps when some are missing, and that its links still work.
 - That each change sends an event, and that the page then refreshes, keeping the focus on the same link or button and each table's sideways scroll, and leaving alone a ceiling that's being typed. test/live.sh runs the page's script in Node.js, against the built server and a stand-in for a browser, so no test sees the page drawn, or a real browser's focus and scrolling. It's skipped unless `nodejs` is on the PATH, or `NODE` names the program.

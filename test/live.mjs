@@ -262,7 +262,7 @@ const tests = {
     return tab;
   },
 
-  async "a refresh keeps the chosen sweep, and reloads the page once that's deleted"(ann) {
+  async "a refresh keeps the chosen sweep, and reloads the page once the designer signs out"(ann) {
     const chosen = await runSweep(ann, 11);
     const address = `/?order=collision_rate&sweep=${chosen}`;
     const tab = await openPage(ann, address);
@@ -270,7 +270,8 @@ const tests = {
     await untilTab(tab, "both have finished", () => tab.shows(other) && !tab.shows("0 of 1"));
     assert.ok(tab.shows(countsOf(11)) && !tab.shows(countsOf(12)));
 
-    await deleteSweep(ann, chosen);
+    await ann("/logout", { method: "POST" });
+    tab.streams[0].emit("changed");
     await untilTab(tab, "the page is reloaded", () => tab.navigatedTo === address);
     return tab;
   },

@@ -78,7 +78,8 @@ fn refusal(failure: error.Error, form: Html) -> Response {
 
 fn delete(caller: SignedIn<Text>, request: Request, id: Str, origin: Origin) -> Response {
   database.write(request, caller, (state, tx) => {
-    sweeps.delete(edit state, edit tx, id)
+    // The button may outlast its sweep, which another tab can delete.
+    if sweeps.exists(state, access.writer_for(tx), id) { sweeps.delete(edit state, edit tx, id) }
     http.redirect(origin.after_form())
   })
 }

@@ -91,7 +91,7 @@ test "the page shows the chosen runs side by side" {
     expect chosen.contains("/?order=collision_rate&sweep={done}&sweep={waiting}")
 
     missing = ann.get("/?sweep=nothing")
-    expect missing.status() == 404 and missing.contains("Back to your runs")
+    expect missing.status() == 200 and missing.contains("No chosen sweep was found")
   })
 }
 
@@ -423,7 +423,7 @@ test "switching between runs and designs keeps the chosen sweeps" {
     expect column_in(page, "Designs", "Nodes") == "1, 3"
     expect ann.get(link_in(page, "Download CSV")).body == ann.get("/designs.csv?{chosen}").body
     expect column_in(ann.get(link_in(page, "Runs")), "Runs", "Nodes") == "3, 3, 1, 1"
-    expect sign_up("bob").get(link_in(page, "Designs")).status() == 404
+    expect sign_up("bob").get(link_in(page, "Designs")).contains("No chosen sweep was found")
   })
 }
 

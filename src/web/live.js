@@ -12,7 +12,7 @@ async function refresh() {
   const page = new DOMParser().parseFromString(await response.text(), "text/html");
   const fresh = page.getElementById("results");
 
-  // There are none if the designer has signed out, or a sweep on show has been deleted.
+  // There are none if the designer has signed out.
   if (!fresh) location.assign(address);
   else replaceResults(fresh);
 }

@@ -14,7 +14,31 @@ import ./view { View }
 const rows_per_page = 200
 const recent_sweeps = 10
 
-pub fn render(state: State, viewer: Viewer, view: View, ceiling: Ceiling?, offset: Size) -> Html {
+// A chosen sweep that the viewer doesn't have is left out, of the links too.
+pub fn render(state: State, viewer: Viewer, asked: View, ceiling: Ceiling?, offset: Size) -> Html {
+  view = View { ..asked, sweep: asked.sweep.filter(id => sweeps.exists(state, viewer, id)) }
+  is_any_missing = view.sweep.size < asked.sweep.size
+  sweep_rows = listed_sweeps(state, viewer, view)
+    .map(id => sweep_row(id, sweeps.find(state, viewer, id), view))
+
+  // A view that names no sweeps would show them all.
+  if is_any_missing and view.sweep.is_empty() {
+    return """
+      {sweep_table(sweep_rows)}
+      <h2>{view.kind.title}</h2>
+      <p class="problem">No chosen sweep was found.</p>
+      <nav>{all_sweeps_link(asked)}</nav>
+      """
+  }
+
+  if sweep_rows.is_empty() { return "<p>You have no runs yet.</p>" }
+
+  notice: Html = if is_any_missing {
+    "<p class='problem'>A chosen sweep wasn't found, so it's left out.</p>"
+  } else {
+    ""
+  }
+
   compared = match view.kind {
     :runs => run_table(comparison.compare(state, viewer, view.selection()), view, offset)
     :designs => {
@@ -23,18 +47,22 @@ pub fn render(state: State, viewer: Viewer, view: View, ceiling: Ceiling?, offse
     }
   }
 
-  sweep_rows = listed_sweeps(state, viewer, view)
-    .map(id => sweep_row(id, sweeps.find(state, viewer, id), view))
-  if sweep_rows.is_empty() { return "<p>You have no runs yet.</p>" }
+  """
+    {sweep_table(sweep_rows)}
+    <h2>{view.kind.title}</h2>
+    {notice}{compared}
+    """
+}
+
+fn sweep_table(rows: List<Html>) -> Html {
+  if rows.is_empty() { return "" }
 
   """
     <h2>Recent sweeps</h2>
     <div class="scroll" id="sweeps"><table>
       <tr><th>Sweep<th>Submitted<th>Finished runs<th><th></tr>
-      {sweep_rows}
+      {rows}
     </table></div>
-    <h2>{view.kind.title}</h2>
-    {compared}
     """
 }
 
@@ -71,13 +99,19 @@ fn design_table(lines: [designs.Line], view: View, ceiling: Ceiling?, offset: Si
 }
 
 fn table_links(view: View, ceiling: Ceiling?, orders: List<Html>) -> Html {
-  everything = View { ..view, sweep: [] }.address()
   """
     <nav>
-      <a id="all-sweeps" href="{everything}" aria-current="{view.sweep.is_empty()}">All sweeps</a>
+      {all_sweeps_link(view)}
       {orders}
       <a id="download" href="{view.csv_address(ceiling)}">Download CSV</a>
     </nav>
+    """
+}
+
+fn all_sweeps_link(view: View) -> Html {
+  everything = View { ..view, sweep: [] }.address()
+  """
+    <a id="all-sweeps" href="{everything}" aria-current="{view.sweep.is_empty()}">All sweeps</a>
     """
 }
 
