@@ -22,9 +22,7 @@ A ceiling on the busy collision rate leaves out the designs that collide too muc
     stet build
     tmp/main
 
-Run it for one team, on its own network. Anyone who can reach it may sign up, and a large enough crowd of accounts can hold up everyone's runs.
-
-Open http://127.0.0.1:8080, create an account, and run a sweep. The page's Runs and Designs links switch between the two views. The settings are `HOST`, `PORT`, `DATA` (the folder for its data, `data` by default), `HOSTS` (the names that it answers to, such as `lab.example.com`) and `MAX_RUN_STEPS`. A program can do the same, with a cookie for its session:
+That serves this machine only. Open http://127.0.0.1:8080, create an account, and run a sweep. The page's Runs and Designs links switch between the two views. The settings are `HOST`, `PORT`, `DATA` (the folder for its data, `data` by default), `MAX_RUN_STEPS`, and the two for a team, below. A program can do the same, with a cookie for its session:
 
     curl -c /tmp/jar 127.0.0.1:8080/join --json '{"name": "ann", "password": "a long password"}'
     curl -b /tmp/jar 127.0.0.1:8080/sweeps --json '{"configurations": [
@@ -46,6 +44,24 @@ Open http://127.0.0.1:8080, create an account, and run a sweep. The page's Runs 
 | `GET /updates` | Sends the server-sent event `changed` whenever your sweeps change |
 
 A configuration may have 1 to 65,535 nodes and slots per frame, up to a billion frames, backoffs from 0 to a billion, and any signed 64-bit seed. Its frames times (nodes + slots per frame) can't be above `MAX_RUN_STEPS`, which is ten billion by default, or about a minute of work. A sweep may have 10,000 runs, and a designer may keep 100,000.
+
+### Serving a team
+
+Run it for one team, on its own network. Anyone who can reach it may sign up, and a large enough crowd of accounts can hold up everyone's runs.
+
+`HOSTS` lists the names that it answers to, and `STET_BEHIND_PROXY` says how browsers reach it. It refuses to serve a team until you've made that choice.
+
+**Behind a proxy with TLS, which is recommended:**
+
+    HOSTS=lab.example.com STET_BEHIND_PROXY=https HOST=127.0.0.1 PORT=8080 DATA=data tmp/main
+
+Have a proxy on the same machine serve https://lab.example.com, and pass requests to 127.0.0.1:8080. It should keep their `Host`, add `X-Forwarded-For`, allow bodies of 4 MB, and not buffer `/updates`.
+
+**Without a proxy:**
+
+    HOSTS=lab.example.com STET_BEHIND_PROXY=none HOST=0.0.0.0 PORT=8080 DATA=data tmp/main
+
+The team opens http://lab.example.com:8080. This sends passwords and sessions in the clear, so anyone who can watch the network can sign in as any designer.
 
 ## What's proved, and what isn't
 
@@ -94,3 +110,4 @@ A configuration may have 1 to 65,535 nodes and slots per frame, up to a billion 
 - Reading requests and the forms, the reasons given for refusing them, and the rates, order, JSON, CSV and HTML that show the counts, including which heading each number is under.
 - That the page shows the rest of the chosen sweeps when some are missing, and that its links still work.
 - That each change sends an event, and that the page then refreshes, keeping the focus on the same link or button and each table's sideways scroll, and leaving alone a ceiling that's being typed. test/live.sh runs the page's script in Node.js, against the built server and a stand-in for a browser, so no test sees the page drawn, or a real browser's focus and scrolling. It's skipped unless `nodejs` is on the PATH, or `NODE` names the program.
+- That both commands for a team start the server and let a designer sign up, and that `HOSTS` alone is refused. test/team.sh runs them on the loopback address, with no real proxy. It's skipped unless `curl` is on the PATH.
