@@ -40,10 +40,11 @@ I read the spec, the tickets since the first review, the code and the claims, an
 
 I saw no wrong count, verdict or reuse, no lost result and no leak. There was no browser, so the page's script ran in the stand-in of test/tab.mjs.
 
-### Bugs
+### Bugs, since fixed
 1. **A refresh throws away the page, and what's being typed, when one of the compared sweeps is deleted.** It's a small one, and nothing saved is lost. Run sweeps A and B, open `/?view=designs&ceiling=50&sweep=A&sweep=B`, and begin to type 25 as the ceiling. Then delete A through the API, or in another tab. The field should keep the focus and its 25, since NOTES.md says that a refresh never disturbs a ceiling that's being typed, and that a focus outside the results stays there. Instead the refresh loaded a 404 page that says only "it wasn't found", with no field and nothing of B. Its link back drops the view, the ceiling and the choice of B. test/live.mjs expects this reload when the only chosen sweep is deleted, but neither the tickets nor NOTES.md make that exception.
 
 ### For the owner to decide
+The owner has since kept the first two as they are.
 1. **A retry from before the upgrade has no `reused`.** NOTES.md names this gap, and I saw it. A client that requires the field would fail on a sweep that was accepted. It only affects idempotency keys that were first used with the old build.
 2. **Reuse trusts the counts on disk, whichever release saved them.** The old build's runs were reused, as the ticket asks. No harm comes of that today, but if a release ever corrects the simulation, running a sweep again will copy the old counts. The only way to have a run simulated afresh is to delete every sweep that has it finished.
 3. **README.md says that `/runs` takes any number of `sweep` ids,** but an address has to fit in 32 KB. Naming 500 sweeps worked, and 900 got 414, as it did for designs and the page. That matters only to someone who submits runs one at a time and then picks among them.
@@ -53,7 +54,7 @@ I saw no wrong count, verdict or reuse, no lost result and no leak. There was no
 - The claims on which runs are reused and on what deleting leaves alone are about `submit`, `record` and `delete`, and not about their callers. A route could delete the wrong one of a designer's sweeps, or a second one, with every claim still true. README.md called these proved for every route and job.
 
 ## 2027-01-07: a third review, of what the second didn't try
-The code is as the second review saw it, so its bug is still open. I read the spec, the last three tickets, the code and the claims, and ran the built server on four cores, and once on one. I tried:
+The code is as the second review saw it, so its bug was still open. I read the spec, the last three tickets, the code and the claims, and ran the built server on four cores, and once on one. I tried:
 - the settings in README.md, forms sent from other origins, and a stream after signing out (it ended in 28 s)
 - seeds at both ends of their range, odd numbers in JSON and the form, odd ceilings through the page's links and forms, and one idempotency key with another body, route and designer
 - a disk that refused writes for a minute during a sweep of 10,000, and about 680 deletes that failed during their sweeps' runs. Every sweep finished, and the first had the counts that another account got
@@ -63,10 +64,11 @@ The code is as the second review saw it, so its bug is still open. I read the sp
 
 I saw no wrong count, lost result or leak. There was no browser, so I read the page's script and didn't run it.
 
-### Bugs
+### Bugs, since fixed
 1. **Beside 48 busy colleagues, a designer gets one run at a time, so a tiny run waits for the whole of a long one.** Have 48 colleagues each submit 4 nodes, 4 slots, the window 0-3 and a billion frames, with seeds 1 to 8. Ann submits one such run, and a second later a single run of 100 frames. That should finish at once. NOTES.md has a run wait once its designer has 8 in progress or the server has 512, and here those are at most 1 and 385. Rule 5 also holds up to 63 colleagues. Instead it took 66 s, and ended only after her long run had. With other long runs, it took 0.02 s beside 47 colleagues, and beside 48, 55 and 63 it was still waiting after 10 s, and finished as soon as she deleted her long run. NOTES.md does let a single run wait its turn behind its designer's own sweeps, but here it's the colleagues who make it wait. A designer with nothing else running isn't held up, and nothing is lost.
 
 ### For the owner to decide
+The first three have since been fixed, and the owner has kept the fourth as it is.
 1. **README.md's own example, `HOSTS=lab.example.com`, doesn't start.** The server exits with "Session cookies would be sent unencrypted". That's the library's way of starting, so I don't count it as a bug, and its documentation says that a `HOST` that other machines can reach is refused too. It started with `STET_BEHIND_PROXY` set to `https`, `http` or `none`, as the message suggests, but README.md never mentions that setting. So serving a team takes a choice that isn't written down: a proxy with TLS, or passwords and sessions sent in the clear.
 2. **Turns are measured in steps, and a step can take 20 times as long in one shape as in another.** A run of 20 nodes and 1,024 slots took 0.37 s alone, 1.2 s beside one colleague's sweep of 4 nodes and 4 slots, and 2.5 s beside one of 1 node and 1 slot. A like run took 0.29 s alone and 23 s beside 63 sweeps of that last shape, where an equal share of four cores would take about 5 s. The test of taking turns gives every slice the same time, so it can't show this.
 3. **Typing the rate that the page shows, as the ceiling, can leave that design out.** Run 4 nodes, with 4 and 8 slots, windows 0-0, 0-3, 0-4 and 0-7, 100 frames and seeds 1..4. With a ceiling of 30, the best is 4 slots with 0-7, shown at 27.74% of busy slots. With 27.74 it goes, since its rate is 27.7435%, and the design that was behind is called best. NOTES.md compares the rate "as it's reported", which is true of the API and the file, but not of the page's rounding.
