@@ -103,7 +103,7 @@ The team opens http://lab.example.com:8080. This sends passwords and sessions in
 - That a sweep of 10,000 is accepted within a second beside 90,000 finished runs, which test/run.stet tries on the built server.
 - That deleting a sweep stops its runs, and that deleted sweeps can't fill the queue.
 - That each of 64 designers gets 8 runs in progress, however many the others have. That's in simulated time, and test/run.stet tries 48 and 63 colleagues on the built server.
-- That designers take turns, so that a single run gets its share beside the long sweeps of up to 63 colleagues. They get about equal time, however many runs each has and whatever a step of those costs, and no worker is left idle. That's in simulated time, and test/run.stet tries three colleagues with four shapes of run on the built server.
+- That designers take turns, so that a single run gets its share beside the long sweeps of up to 63 colleagues. They get about equal time, however many runs each has and whatever a step of those costs, and a sweep uses the workers that colleagues' single runs leave free. That's in simulated time, and test/run.stet tries three colleagues with four shapes of run on the built server.
 - That a design's counts, rates and margin depend only on which seeds have finished. Those numbers, the order, the ceiling and the choice between `close` and `behind` are compared with a slow model. Student's t is compared with its exact series, and the margin is tried with the largest counts.
 - That a design's rate of busy slots, as the page shows it, is the lowest ceiling with two decimals that keeps it.
 - That the list of designs, its file and its page each answer within a second with 100,000 runs, which test/run.stet tries on the built server.
