@@ -1,7 +1,8 @@
 import tasks
 import server/scenarios { OpenStream, becomes_true, checkpoint, set_disk_fault, stored_rows, wait }
+import ./configs { fixed_config, small_config }
 import ./main
-import ./scenes { finished_runs, fixed_config, run_sweep, sign_up, small_config, start_sweep }
+import ./scenes { finished_runs, run_sweep, sign_up, start_sweep }
 
 with scenarios
 

@@ -1,8 +1,8 @@
 import server/scenarios { TestClient, kill, set_disk_fault, start }
-import ./configuration { Config }
+import ./channel { Counts }
+import ./configs { config_of, fixed_config, simulated, small_config, three_to_order }
 import ./main
-import ./scenes { fixed_config, run_sweep, sign_up, small_config, start_sweep }
-import ./simulation { Simulation }
+import ./scenes { run_sweep, sign_up, start_sweep }
 
 // The seeds of the runs that a query lists, which these tests use as their names.
 fn seeds(client: TestClient, query: Str) -> List<Int> {
@@ -38,10 +38,7 @@ test "a run that hasn't finished has no counts, and comes last" with scenarios {
 test "runs can be chosen by sweep, ordered by either rate, and paged" with scenarios {
   scenarios.run(main.main, () => {
     ann = sign_up("ann")
-
-    // In the second every beacon collides, but in few slots. In the third nobody sends.
-    narrow = Config { ..fixed_config(0, seed: 2), slots_per_frame: 100 }
-    older = run_sweep(ann, [small_config(1), narrow, fixed_config(1000, seed: 3)])
+    older = run_sweep(ann, three_to_order())
     newer = run_sweep(ann, [fixed_config(0, seed: 4)])
 
     expect seeds(ann, "") == [4, 1, 2, 3]
@@ -59,17 +56,8 @@ test "runs can be chosen by sweep, ordered by either rate, and paged" with scena
 test "a run of several slices gives the same counts for anyone, and after a restart"
     with scenarios {
   scenarios.run(main.main, () => {
-    config = Config {
-      ..small_config(7),
-      nodes: 300,
-      slots_per_frame: 700,
-      backoff_max: 999,
-      frames: 9000,
-    }
-
-    var whole = Simulation(config)
-    whole.advance(config.frames)
-
+    config = config_of(300, 700, (0, 999), frames: 9000, seed: 7)
+    whole = simulated(config)
     for name in ["ann", "bo"] {
       designer = sign_up(name)
       _ = run_sweep(designer, [config])
@@ -77,7 +65,7 @@ test "a run of several slices gives the same counts for anyone, and after a rest
       start([])
 
       reply = designer.get("/runs")
-      expect whole.counts() == Counts {
+      expect whole == Counts {
         successes: reply.int_at("runs.0.successes"),
         collisions: reply.int_at("runs.0.collisions"),
         idle: reply.int_at("runs.0.idle"),

@@ -2,9 +2,9 @@
 // no code with it.
 import random
 import ./channel { Counts }
+import ./configs { config_of, simulated }
 import ./configuration { Config }
 import ./designs { Line, Verdict }
-import ./simulation { Simulation }
 import ./state { Run }
 
 const seed_count = 5
@@ -79,19 +79,10 @@ fn model(runs: [Run], ceiling: F64?) -> List<Line> {
 fn draw_runs(edit rng: random.Rng) -> List<Run> {
   var runs = List<Run>()
   for _ in 0..rng.below(200) {
-    backoff_min = rng.below(2)
-    config = Config {
-      nodes: 1 + rng.below(3),
-      slots_per_frame: 1 + rng.below(2),
-      backoff_min,
-      backoff_max: backoff_min + rng.below(3),
-      frames: 1 + 9 * rng.below(2),
-      seed: rng.below(seed_count),
-    }
-
-    var whole = Simulation(config)
-    whole.advance(config.frames)
-    runs.push(Run { config, counts: if rng.below(4) > 0 { whole.counts() } else { none } })
+    (low, nodes, slots) = (rng.below(2), 1 + rng.below(3), 1 + rng.below(2))
+    (high, frames) = (low + rng.below(3), 1 + 9 * rng.below(2))
+    config = config_of(nodes, slots, (low, high), frames, seed: rng.below(seed_count))
+    runs.push(Run { config, counts: if rng.below(4) > 0 { simulated(config) } else { none } })
   }
 
   runs

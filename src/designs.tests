@@ -1,8 +1,9 @@
 import server/scenarios { TestClient, anonymous, wait }
 import ./channel { Counts }
+import ./configs { config_of, design, eight_designs }
 import ./configuration { Config }
 import ./main
-import ./scenes { design, eight_designs, run_sweep, sign_up, submit }
+import ./scenes { run_sweep, sign_up, submit }
 import ./slow_server
 
 data Listing is Json { total: Int, designs: List<Line> }
@@ -184,7 +185,7 @@ test "a design with no finished seed has no counts, comes last and passes any ce
     ann = sign_up("ann")
     for configs in [eight_designs(), lone_nodes()] { _ = submit(ann, configs) }
     wait(1m)
-    endless = Config { ..design(4, 4, (0, 3), [1])[0], frames: 1_000_000_000 }
+    endless = config_of(4, 4, (0, 3), frames: 1_000_000_000)
     e = submit(ann, [endless]).text_at("id")
     wait(1s)
 
@@ -201,14 +202,7 @@ test "a design with no finished seed has no counts, comes last and passes any ce
 // Finished runs of one design, which have these successes and no collisions.
 fn runs_with(window: Int, frames: Int, successes: [Size]) -> List<Run> {
   List.filled_by(successes.size, seed => Run {
-    config: Config {
-      nodes: 1,
-      slots_per_frame: 1,
-      backoff_min: window,
-      backoff_max: window,
-      frames,
-      seed,
-    },
+    config: config_of(1, 1, (window, window), frames, seed),
     counts: Counts { successes: successes[seed], idle: frames - successes[seed] },
   })
 }

@@ -3,7 +3,8 @@ import server/access_test { Customer }
 import server/request_search
 import server/scenarios { anonymous, day, kill, start, stored_rows, wait }
 import server/two_worlds
-import ./scenes { log_in, sign_up, small_config, submit }
+import ./configs { small_config }
+import ./scenes { log_in, sign_up, submit }
 
 // Generated requests ask for runs of any size, so this server refuses those that would take long.
 fn with_server(scenario: fn()) {

@@ -3,10 +3,10 @@ import json { Json }
 import tasks
 import server/scenarios { TestClient, becomes_true, kill, start, stored_rows, wait }
 import ./channel { Counts }
+import ./configs { simulated, small_config }
 import ./configuration { Config }
 import ./main
-import ./scenes { finished_runs, run_sweep, sign_up, small_config, submit }
-import ./simulation { Simulation }
+import ./scenes { finished_runs, run_sweep, sign_up, submit }
 import ./slow_server
 
 with scenarios
@@ -38,15 +38,9 @@ fn is_saved(kept: [Kept], who: Who, seed: Int) -> Bool {
   false
 }
 
-fn config_for(seed: Int) -> Config { Config { ..small_config(seed), frames: 3 } }
+fn config_for(seed: Int) -> Config { small_config(seed, frames: 3) }
 
 fn configs_for(seeds: [Int]) -> List<Config> { seeds.map(seed => config_for(seed)) }
-
-fn simulated(config: Config) -> Counts {
-  var whole = Simulation(config)
-  whole.advance(config.frames)
-  whole.counts()
-}
 
 data Listed is Json { seed: Int, successes: Size?, collisions: Size?, idle: Size? }
 data Listing is Json { runs: List<Listed> }
@@ -71,7 +65,7 @@ fn expect_as_modeled(client: TestClient, sweep: Kept) {
 
 // Takes all of a designer's places, so that their later runs wait until it's deleted.
 fn start_blocker(client: TestClient) -> Text {
-  submit(client, List.filled(8, Config { ..small_config(1), frames: 1_000_000 })).text_at("id")
+  submit(client, List.filled(8, small_config(1, frames: 1_000_000))).text_at("id")
 }
 
 test "which runs are reused, their counts and the jobs for the rest agree with a model" (

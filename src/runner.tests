@@ -3,10 +3,11 @@ import server/scenarios {
   TestClient, becomes_true, kill, power_loss, send_sigterm, set_disk_fault, start, stored_rows,
   wait,
 }
+import ./configs { config_of, small_config }
 import ./configuration { Config }
 import ./costly_server
 import ./main
-import ./scenes { finished_runs, run_sweep, sign_up, small_config, start_sweep, submit }
+import ./scenes { finished_runs, run_sweep, sign_up, start_sweep, submit }
 import ./slow_server { max_jobs, slice_time }
 
 with scenarios
@@ -91,7 +92,7 @@ test "a designer's own single run doesn't wait for their large sweep to end" {
 
 // These take hours on the slow server.
 fn start_long_runs(designer: TestClient, runs: Int) -> Text {
-  submit(designer, List.filled(runs, Config { ..small_config(1), frames: 1_000_000 })).text_at("id")
+  submit(designer, List.filled(runs, small_config(1, frames: 1_000_000))).text_at("id")
 }
 
 // There's room for eight runs each of 64 designers, and Bo is one of them.
@@ -105,7 +106,7 @@ test "a single run takes turns with each colleague, and not with each of their r
 
     bo = sign_up("bo")
     frames = 20
-    single = submit(bo, [Config { ..small_config(1), frames }]).text_at("id")
+    single = submit(bo, [small_config(1, frames)]).text_at("id")
 
     // Before each slice of his own, he may wait for a worker, and for one slice of each
     // colleague's.
@@ -123,7 +124,7 @@ test "busy designers get about equal time, however many runs each one has" {
 
     // There are four designers to a worker, so Ann's 80 slices should take as long as 320.
     ann = sign_up("ann")
-    config = Config { ..small_config(1), frames: 80 / own_runs }
+    config = small_config(1, frames: 80 / own_runs)
     id = submit(ann, List.filled(own_runs, config)).text_at("id")
     wait(slice_time * 280)
     expect finished_runs(ann, id) < own_runs
@@ -137,7 +138,7 @@ test "a sweep uses each worker that no colleague needs" {
     (ann, workers) = (sign_up("ann"), cores.count())
     expect 2 <= workers <= 8
     for colleagues in 0..workers {
-      config = Config { ..small_config(colleagues), frames: 30 }
+      config = small_config(colleagues, frames: 30)
       id = submit(ann, List.filled(8, config)).text_at("id")
       wait(slice_time * (30 + 8 * 30 / (workers - colleagues)))
       expect finished_runs(ann, id) == 8
@@ -149,7 +150,7 @@ test "a sweep uses each worker that no colleague needs" {
 // On the costly server, this takes about as long as it's asked to, at this cost for each step.
 fn run_lasting(time: Duration, nanoseconds: Int) -> Config {
   frames = time.micros() * 1000 / (nanoseconds * 10_000)
-  Config { ..small_config(nanoseconds), nodes: 1, slots_per_frame: 9999, frames }
+  config_of(1, 9999, (0, 7), frames, seed: nanoseconds)
 }
 
 test "busy designers get about equal time, whatever a step of each one's runs costs" {
@@ -174,7 +175,7 @@ test "busy designers get about equal time, whatever a step of each one's runs co
 // Whether a new run of one frame finishes in time. A designer's eight runs share their turns, so it
 // may take eight rounds for a deleted run to stop, and eight more for the new one to get a turn.
 fn gets_a_place(designer: TestClient, seed: Int) -> Bool {
-  id = submit(designer, [Config { ..small_config(seed), frames: 1 }]).text_at("id")
+  id = submit(designer, [small_config(seed, frames: 1)]).text_at("id")
   round = slice_time * (1 + 64.ceil_div(cores.count()))
   becomes_true(round * 16, () => finished_runs(designer, id) == 1)
 }
@@ -240,7 +241,7 @@ fn try_submit(designer: TestClient, runs: Int, is_by_form: Bool) -> Text? {
   reply = if is_by_form {
     designer.post("/forms/sweeps", "nodes=1&slots=1&windows=0&frames=1&seeds=1..{runs}", :form)
   } else {
-    submit(designer, List.filled(runs, Config { ..small_config(1), frames: 1 }))
+    submit(designer, List.filled(runs, small_config(1, frames: 1)))
   }
 
   if reply.status() == 409 { return none }
@@ -269,7 +270,7 @@ test "a designer's jobs are limited, and a sweep is refused only while there's n
       expect saved_jobs() == jobs
     }
 
-    _ = run_sweep(bo, List.filled(8, Config { ..small_config(1), frames: 1 }))
+    _ = run_sweep(bo, List.filled(8, small_config(1, frames: 1)))
 
     // Once the long runs stop, all that she kept finishes, and she has room again.
     _ = ann.delete("/sweeps/{long}")
@@ -284,14 +285,7 @@ test "a run that's stopped halfway saves nothing, and later comes to its usual c
   how = each("kill", "power loss", "shutdown")
   scenarios.run(slow_server.main, () => {
     ann = sign_up("ann")
-    config = Config {
-      ..small_config(42),
-      nodes: 10,
-      slots_per_frame: 16,
-      backoff_max: 15,
-      frames: 1000,
-    }
-
+    config = config_of(10, 16, (0, 15), frames: 1000, seed: 42)
     id = submit(ann, [config]).text_at("id")
     wait(1s)
     match how {
@@ -310,7 +304,7 @@ test "a run that's stopped halfway saves nothing, and later comes to its usual c
 test "a run may take longer than the minute that a job usually gets" {
   scenarios.run(slow_server.main, () => {
     ann = sign_up("ann")
-    id = submit(ann, [Config { ..small_config(1), frames: 7000 }]).text_at("id")
+    id = submit(ann, [small_config(1, frames: 7000)]).text_at("id")
     wait(1m)
     expect finished_runs(ann, id) == 0
     expect becomes_true(1m, () => finished_runs(ann, id) == 1)

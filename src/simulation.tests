@@ -1,10 +1,5 @@
 import sim
-
-fn counts_for(config: Config) -> Counts {
-  var simulation = Simulation(config)
-  simulation.advance(config.frames)
-  simulation.counts()
-}
+import ./configs { config_of, simulated }
 
 // A plain version, which goes slot by slot and counts down a timer for each node.
 fn model(config: Config) -> Counts {
@@ -36,40 +31,28 @@ type Wait = Int where 0 <= it <= 20
 data Small { nodes: Few, slots: Few, low: Wait, width: Wait, frames: Few, seed: Int }
 
 fn Small.config(self) -> Config {
-  Config {
-    nodes: @nodes,
-    slots_per_frame: @slots,
-    backoff_min: @low,
-    backoff_max: @low + @width,
-    frames: @frames,
-    seed: @seed,
-  }
-}
-
-fn config_of(nodes: Int, slots: Int, window: (Int, Int), frames: Int, seed: Int = 1) -> Config {
-  (backoff_min, backoff_max) = window
-  Config { nodes, slots_per_frame: slots, backoff_min, backoff_max, frames, seed }
+  config_of(@nodes, @slots, (@low, @low + @width), @frames, @seed)
 }
 
 test "it agrees with the slot-by-slot model" (small: Small) {
-  expect counts_for(small.config()) == model(small.config())
+  expect simulated(small.config()) == model(small.config())
 }
 
 test "stopping and going on doesn't change the counts" (small: Small, pauses: List<Wait>) {
   var simulation = Simulation(small.config())
   for frames in pauses { simulation.advance(frames) }
   simulation.advance(small.frames)
-  expect simulation.is_finished() and simulation.counts() == counts_for(small.config())
+  expect simulation.is_finished() and simulation.counts() == simulated(small.config())
 }
 
 test "a window of one value leaves nothing to chance" {
-  expect counts_for(config_of(1, 4, (3, 3), 10)) == Counts { successes: 10, idle: 30 }
-  expect counts_for(config_of(2, 4, (0, 0), 10)) == Counts { collisions: 10, idle: 30 }
+  expect simulated(config_of(1, 4, (3, 3), 10)) == Counts { successes: 10, idle: 30 }
+  expect simulated(config_of(2, 4, (0, 0), 10)) == Counts { collisions: 10, idle: 30 }
 }
 
 test "a backoff that's longer than the frame carries on into the next" {
-  expect counts_for(config_of(1, 4, (4, 4), 10)) == Counts { successes: 5, idle: 35 }
-  expect counts_for(config_of(3, 4, (40, 50), 10)) == Counts { idle: 40 }
+  expect simulated(config_of(1, 4, (4, 4), 10)) == Counts { successes: 5, idle: 35 }
+  expect simulated(config_of(3, 4, (40, 50), 10)) == Counts { idle: 40 }
 }
 
 test "every backoff in the window is drawn, including both ends" {
@@ -79,7 +62,7 @@ test "every backoff in the window is drawn, including both ends" {
 }
 
 test "a long run comes close to what probability predicts" {
-  counts = counts_for(config_of(10, 16, (0, 15), 20_000))
+  counts = simulated(config_of(10, 16, (0, 15), 20_000))
   slots = F64(counts.total())
   misses = 15.0 / 16.0  // the chance that one node doesn't pick a given slot
   expect (F64(counts.idle) / slots - misses.powi(10)).abs() < 0.003
@@ -89,11 +72,11 @@ test "a long run comes close to what probability predicts" {
 // These came from a separate program, with its own xoshiro256**. If they change, then a designer
 // can no longer repeat a saved run.
 test "a configuration and a seed give the counts that they always have" {
-  expect counts_for(config_of(10, 16, (0, 15), 1000, seed: 42))
+  expect simulated(config_of(10, 16, (0, 15), 1000, seed: 42))
     == Counts { successes: 5604, collisions: 2013, idle: 8383 }
-  expect counts_for(config_of(10, 16, (0, 15), 1000, seed: 43))
+  expect simulated(config_of(10, 16, (0, 15), 1000, seed: 43))
     == Counts { successes: 5700, collisions: 1956, idle: 8344 }
-  expect counts_for(config_of(30, 8, (2, 40), 500, seed: -7))
+  expect simulated(config_of(30, 8, (2, 40), 500, seed: -7))
     == Counts { successes: 1456, collisions: 1313, idle: 1231 }
 }
 

@@ -1,15 +1,8 @@
 // These tests break each rule in `State.rules` on purpose. The routes never do, so nothing else
 // would notice if a rule were weakened or removed.
+import ./configs { config_of }
 
-const config = Config {
-  nodes: 2,
-  slots_per_frame: 4,
-  backoff_min: 0,
-  backoff_max: 3,
-  frames: 1,
-  seed: 1,
-}
-
+const config = config_of(2, 4, (0, 3), frames: 1)
 const counts = Counts { successes: 2, idle: 2 }
 
 // Returns the first rule that `user_id` breaks by this edit, starting from a State in which Ann has

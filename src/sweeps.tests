@@ -1,6 +1,7 @@
 import server/scenarios { Reply, TestClient, becomes_true, kill, start, stored_rows, wait }
+import ./configs { design, eight_designs }
 import ./main
-import ./scenes { design, eight_designs, finished_runs, run_sweep, sign_up, small_config }
+import ./scenes { finished_runs, run_sweep, sign_up }
 import ./slow_server { max_jobs }
 
 with scenarios
@@ -23,9 +24,7 @@ fn column(client: TestClient, id: Str, field: Str) -> List<Int> {
 // The design that these tests repeat. `eight_designs` has it, with the seeds 1 to 4.
 fn usual(seeds: [Int]) -> List<Config> { design(4, 4, (0, 3), seeds) }
 
-fn endless(seeds: [Int]) -> List<Config> {
-  usual(seeds).map(config => Config { ..config, frames: 1_000_000_000 })
-}
+fn endless(seeds: [Int]) -> List<Config> { design(4, 4, (0, 3), seeds, frames: 1_000_000_000) }
 
 // What `/designs` says of that design, from its seeds to its counts.
 fn usual_totals(client: TestClient) -> Text {

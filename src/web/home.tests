@@ -1,9 +1,8 @@
 import server/scenarios { Reply, anonymous, becomes_true, set_disk_fault, wait }
+import ../configs { config_of, design, eight_designs, fixed_config, small_config, three_to_order }
 import ../configuration { Config }
 import ../main
-import ../scenes {
-  design, eight_designs, finished_runs, fixed_config, run_sweep, sign_up, small_config, start_sweep,
-}
+import ../scenes { finished_runs, run_sweep, sign_up, start_sweep }
 import ../slow_server
 
 with scenarios
@@ -121,16 +120,7 @@ fn cells_in(row: Str, tag: Str) -> List<Text> {
 test "each of a run's numbers is under its own heading" {
   scenarios.run(main.main, () => {
     ann = sign_up("ann")
-    config = Config {
-      nodes: 10,
-      slots_per_frame: 16,
-      backoff_min: 0,
-      backoff_max: 15,
-      frames: 1000,
-      seed: 42,
-    }
-
-    id = run_sweep(ann, [config])
+    id = run_sweep(ann, [config_of(10, 16, (0, 15), frames: 1000, seed: 42)])
 
     page = ann.get("/").body
     expect table_in(page, "Runs") == [
@@ -203,10 +193,7 @@ test "the page lists the ten newest sweeps, and any others that are being compar
 test "each link that orders the runs does what its label says" {
   scenarios.run(main.main, () => {
     ann = sign_up("ann")
-
-    // In the second every beacon collides, but in few slots. In the third nobody sends.
-    narrow = Config { ..fixed_config(0, seed: 2), slots_per_frame: 100 }
-    _ = run_sweep(ann, [small_config(1), narrow, fixed_config(1000, seed: 3)])
+    _ = run_sweep(ann, three_to_order())
 
     for (label, heading, column) in [
       ("Newest first", "Seed", "1, 2, 3"),
@@ -547,7 +534,7 @@ test "a bad ceiling comes back as it was typed, and can be mended" {
 test "paging and choosing sweeps keep the designs view and its ceiling" {
   scenarios.run(main.main, () => {
     ann = sign_up("ann")
-    many = run_sweep(ann, List.filled_by(201, high => design(1, 2, (0, high), [1])[0]))
+    many = run_sweep(ann, List.filled_by(201, high => config_of(1, 2, (0, high))))
     few = run_sweep(ann, eight_designs())
 
     first = ann.get(with_ceiling(ann.get("/?view=designs"), " 30 %"))
