@@ -1,6 +1,6 @@
 import tasks
 import server/scenarios { OpenStream, becomes_true, checkpoint, set_disk_fault, stored_rows, wait }
-import ./configs { fixed_config, small_config }
+import ./configs { fixed_config, small_config, small_configs }
 import ./main
 import ./scenes { finished_runs, run_sweep, sign_up, start_sweep }
 
@@ -9,7 +9,7 @@ with scenarios
 test "sweeps are listed newest first, a page at a time" {
   scenarios.run(main.main, () => {
     ann = sign_up("ann")
-    ids = List.filled_by(3, i => start_sweep(ann, i + 1))
+    ids = List.filled_by(3, i => start_sweep(ann, small_configs(i + 1)))
 
     first = ann.get("/sweeps?limit=2")
     expect first.int_at("sweeps.size") == 2
@@ -27,7 +27,8 @@ test "a sweep that's deleted as it runs stays deleted, and the others finish" {
     ann = sign_up("ann")
     since = checkpoint()
     set_disk_fault(:slow(100ms))
-    (doomed, kept) = (start_sweep(ann, 200), start_sweep(ann, 20, first_seed: 201))
+    (doomed, kept) =
+      (start_sweep(ann, small_configs(200)), start_sweep(ann, small_configs(20, first_seed: 201)))
     expect finished_runs(ann, doomed) < 200
     expect ann.delete("/sweeps/{doomed}").status() == 204
 
@@ -43,7 +44,7 @@ test "when two requests delete a running sweep, only one succeeds" {
   scenarios.run(main.main, () => {
     ann = sign_up("ann")
     statuses = simulate(only: [], () => {
-      id = start_sweep(ann, 10)
+      id = start_sweep(ann, small_configs(10))
       tasks.map_index(2, _ => ann.delete("/sweeps/{id}").status())
     })
 
@@ -62,7 +63,7 @@ test "the CSV file has a row for each run that's chosen, with empty cells for wh
 
     done = run_sweep(ann, [small_config(1), fixed_config(1000, seed: -5)])
     set_disk_fault(:slow(1s))
-    waiting = start_sweep(ann, 1, first_seed: 2)
+    waiting = start_sweep(ann, [small_config(2)])
     expect ann.get("/runs.csv?sweep={waiting}").body == "{header}{waiting},0,5,8,0,7,100,2,,,,,\r\n"
 
     reply = ann.get("/runs.csv?sweep={done}&order=collision_rate")
@@ -86,13 +87,13 @@ test "an open page is told of each change to its designer's sweeps, and of no ot
     expect is_told(live) and is_told(other)
 
     set_disk_fault(:slow(1s))
-    id = start_sweep(ann, 1)
+    id = start_sweep(ann, [small_config(1)])
     expect is_told(live) and finished_runs(ann, id) == 0
     expect is_told(live) and finished_runs(ann, id) == 1
     expect not is_told(live)
 
     // This one is reused, so no job follows it.
-    _ = start_sweep(ann, 1)
+    _ = start_sweep(ann, [small_config(1)])
     expect is_told(live) and not is_told(live)
 
     expect ann.delete("/sweeps/{id}").status() == 204

@@ -27,7 +27,7 @@ test "a run that hasn't finished has no counts, and comes last" with scenarios {
     ann = sign_up("ann")
     _ = run_sweep(ann, [small_config(-1)])
     set_disk_fault(:slow(1s))
-    _ = start_sweep(ann, 1)
+    _ = start_sweep(ann, [small_config(1)])
 
     expect ann.get("/runs").json_at("runs.0.collisions") == "null"
     expect seeds(ann, "order=collision_rate") == [-1, 1]

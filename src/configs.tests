@@ -34,6 +34,11 @@ pub fn small_config(seed: Int, frames: Int = 100) -> Config {
   config_of(5, 8, (0, 7), frames, seed)
 }
 
+// Small runs whose seeds count up.
+pub fn small_configs(runs: Int, first_seed: Int = 1) -> List<Config> {
+  List.filled_by(runs, at => small_config(first_seed + at))
+}
+
 // Both nodes send in the same slot of each frame of four, unless it's too late to send at all.
 pub fn fixed_config(backoff: Int, seed: Int) -> Config {
   config_of(2, 4, (backoff, backoff), frames: 10, seed: seed)

@@ -3,7 +3,7 @@ import ./channel { Counts }
 import ./configs { config_of, design, eight_designs }
 import ./configuration { Config }
 import ./main
-import ./scenes { run_sweep, sign_up, submit }
+import ./scenes { run_sweep, sign_up, start_sweep, submit }
 import ./slow_server
 
 data Listing is Json { total: Int, designs: List<Line> }
@@ -186,7 +186,7 @@ test "a design with no finished seed has no counts, comes last and passes any ce
     for configs in [eight_designs(), lone_nodes()] { _ = submit(ann, configs) }
     wait(1m)
     endless = config_of(4, 4, (0, 3), frames: 1_000_000_000)
-    e = submit(ann, [endless]).text_at("id")
+    e = start_sweep(ann, [endless])
     wait(1s)
 
     unfinished = "4/4/0-3 null null null null"

@@ -6,7 +6,7 @@ import ./channel { Counts }
 import ./configs { simulated, small_config }
 import ./configuration { Config }
 import ./main
-import ./scenes { finished_runs, run_sweep, sign_up, submit }
+import ./scenes { finished_runs, run_sweep, sign_up, start_long_runs, start_sweep, submit }
 import ./slow_server
 
 with scenarios
@@ -63,25 +63,21 @@ fn expect_as_modeled(client: TestClient, sweep: Kept) {
   expect reply.int_at("reused") == sweep.is_reused.count(is_reused => is_reused)
 }
 
-// Takes all of a designer's places, so that their later runs wait until it's deleted.
-fn start_blocker(client: TestClient) -> Text {
-  submit(client, List.filled(8, small_config(1, frames: 1_000_000))).text_at("id")
-}
-
 test "which runs are reused, their counts and the jobs for the rest agree with a model" (
   steps: Steps,
 ) {
   set_time_limit(5m)
   scenarios.run(slow_server.main, () => {
+    // Eight long runs take all of a designer's places, so that their later runs wait.
     clients = Who.all.map(who => sign_up(who.name))
-    var kept = List<Kept>(), blockers = clients.map(client => start_blocker(client))
+    var kept = List<Kept>(), blockers = clients.map(client => start_long_runs(client, 8))
     for step in steps + [:finish] {
       match step {
         :add(who, circle) => {
           seeds = circle.seeds()
           is_reused = seeds.map(seed => is_saved(kept, who, seed))
           jobs = stored_rows("kit_jobs").size
-          id = submit(clients[Int(who)], configs_for(seeds)).text_at("id")
+          id = start_sweep(clients[Int(who)], configs_for(seeds))
           expect stored_rows("kit_jobs").size - jobs == min(is_reused.count(it => not it), 8)
           kept.push(Kept { who, id, seeds, is_reused })
         }
@@ -93,7 +89,7 @@ test "which runs are reused, their counts and the jobs for the rest agree with a
           for at, client in clients { _ = client.delete("/sweeps/{blockers[at]}") }
           expect becomes_true(1m, () => stored_rows("kit_jobs").is_empty())
           for edit sweep in kept { sweep.is_done = true }
-          blockers = clients.map(client => start_blocker(client))
+          blockers = clients.map(client => start_long_runs(client, 8))
         }
         :restart => {
           kill()
@@ -148,7 +144,7 @@ test "whatever fails, a sweep that's partly reused finishes, and a retry reuses 
       wait(1s)
     })
 
-    expect reused_in_the_end(ann, submit(keyed, configs_for(seeds)).text_at("id"), seeds) == 3
+    expect reused_in_the_end(ann, start_sweep(keyed, configs_for(seeds)), seeds) == 3
     expect stored_rows("runs").size == 1 + seeds.size
   })
 }

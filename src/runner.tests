@@ -3,11 +3,11 @@ import server/scenarios {
   TestClient, becomes_true, kill, power_loss, send_sigterm, set_disk_fault, start, stored_rows,
   wait,
 }
-import ./configs { config_of, small_config }
+import ./configs { config_of, small_config, small_configs }
 import ./configuration { Config }
 import ./costly_server
 import ./main
-import ./scenes { finished_runs, run_sweep, sign_up, start_sweep, submit }
+import ./scenes { finished_runs, run_sweep, sign_up, start_long_runs, start_sweep, submit }
 import ./slow_server { max_jobs, slice_time }
 
 with scenarios
@@ -15,7 +15,10 @@ with scenarios
 test "sweeps that several designers submit at once all finish" {
   scenarios.run(main.main, () => {
     designers = [sign_up("ann"), sign_up("bo"), sign_up("cy")]
-    ids = simulate(only: [], () => tasks.map(designers, designer => start_sweep(designer, 10)))
+    ids = simulate(
+      only: [],
+      () => tasks.map(designers, designer => start_sweep(designer, small_configs(10))),
+    )
     for at, id in ids {
       expect becomes_true(5s, () => finished_runs(designers[at], id) == 10)
     }
@@ -26,7 +29,7 @@ test "a sweep goes on after a crash" {
   scenarios.run(main.main, () => {
     ann = sign_up("ann")
     set_disk_fault(:slow(100ms))
-    id = start_sweep(ann, 100)
+    id = start_sweep(ann, small_configs(100))
     expect becomes_true(5s, () => finished_runs(ann, id) > 0)
     expect finished_runs(ann, id) < 100
 
@@ -47,7 +50,7 @@ test "whatever fails, an accepted sweep finishes, and a retry doesn't add anothe
       reply
     })
 
-    id = submit(keyed, [small_config(1), small_config(2)]).text_at("id")
+    id = start_sweep(keyed, [small_config(1), small_config(2)])
     if first.end is :status(202) { expect first.text_at("id") == id }
     expect becomes_true(5m, () => finished_runs(ann, id) == 2)
     expect stored_rows("runs").size == 2
@@ -58,7 +61,7 @@ test "a designer who leaves in the middle of a sweep leaves nothing behind" {
   scenarios.run(main.main, () => {
     ann = sign_up("ann")
     set_disk_fault(:slow(100ms))
-    _ = start_sweep(ann, 200)
+    _ = start_sweep(ann, small_configs(200))
     expect ann.delete("/me").status() == 204
 
     wait(1m)
@@ -72,9 +75,9 @@ test "a colleague's single run doesn't wait behind large sweeps" {
   scenarios.run(main.main, () => {
     (ann, bo) = (sign_up("ann"), sign_up("bo"))
     set_disk_fault(:slow(100ms))
-    large = List.filled_by(3, at => start_sweep(ann, 500, first_seed: 500 * at))
+    large = List.filled_by(3, at => start_sweep(ann, small_configs(500, first_seed: 500 * at)))
 
-    single = start_sweep(bo, 1)
+    single = start_sweep(bo, [small_config(1)])
     expect becomes_true(1s, () => finished_runs(bo, single) == 1)
     expect large.sum(id => finished_runs(ann, id)) < 100
   })
@@ -84,15 +87,10 @@ test "a designer's own single run doesn't wait for their large sweep to end" {
   scenarios.run(main.main, () => {
     ann = sign_up("ann")
     set_disk_fault(:slow(100ms))
-    (large, single) = (start_sweep(ann, 500), start_sweep(ann, 1, first_seed: 501))
+    (large, single) = (start_sweep(ann, small_configs(500)), start_sweep(ann, [small_config(501)]))
     expect becomes_true(2s, () => finished_runs(ann, single) == 1)
     expect finished_runs(ann, large) < 100
   })
-}
-
-// These take hours on the slow server.
-fn start_long_runs(designer: TestClient, runs: Int) -> Text {
-  submit(designer, List.filled(runs, small_config(1, frames: 1_000_000))).text_at("id")
 }
 
 // There's room for eight runs each of 64 designers, and Bo is one of them.
@@ -106,7 +104,7 @@ test "a single run takes turns with each colleague, and not with each of their r
 
     bo = sign_up("bo")
     frames = 20
-    single = submit(bo, [small_config(1, frames)]).text_at("id")
+    single = start_sweep(bo, [small_config(1, frames)])
 
     // Before each slice of his own, he may wait for a worker, and for one slice of each
     // colleague's.
@@ -125,7 +123,7 @@ test "busy designers get about equal time, however many runs each one has" {
     // There are four designers to a worker, so Ann's 80 slices should take as long as 320.
     ann = sign_up("ann")
     config = small_config(1, frames: 80 / own_runs)
-    id = submit(ann, List.filled(own_runs, config)).text_at("id")
+    id = start_sweep(ann, List.filled(own_runs, config))
     wait(slice_time * 280)
     expect finished_runs(ann, id) < own_runs
     wait(slice_time * 80)
@@ -139,7 +137,7 @@ test "a sweep uses each worker that no colleague needs" {
     expect 2 <= workers <= 8
     for colleagues in 0..workers {
       config = small_config(colleagues, frames: 30)
-      id = submit(ann, List.filled(8, config)).text_at("id")
+      id = start_sweep(ann, List.filled(8, config))
       wait(slice_time * (30 + 8 * 30 / (workers - colleagues)))
       expect finished_runs(ann, id) == 8
       _ = start_long_runs(sign_up("colleague{colleagues}"), 1)
@@ -164,7 +162,7 @@ test "busy designers get about equal time, whatever a step of each one's runs co
 
     // There are two designers to a worker, so Ann's 400 ms of work should take about 800.
     ann = sign_up("ann")
-    id = submit(ann, List.filled(8, run_lasting(50ms, own_cost))).text_at("id")
+    id = start_sweep(ann, List.filled(8, run_lasting(50ms, own_cost)))
     wait(600ms)
     expect finished_runs(ann, id) < 8
     wait(600ms)
@@ -175,7 +173,7 @@ test "busy designers get about equal time, whatever a step of each one's runs co
 // Whether a new run of one frame finishes in time. A designer's eight runs share their turns, so it
 // may take eight rounds for a deleted run to stop, and eight more for the new one to get a turn.
 fn gets_a_place(designer: TestClient, seed: Int) -> Bool {
-  id = submit(designer, [small_config(seed, frames: 1)]).text_at("id")
+  id = start_sweep(designer, [small_config(seed, frames: 1)])
   round = slice_time * (1 + 64.ceil_div(cores.count()))
   becomes_true(round * 16, () => finished_runs(designer, id) == 1)
 }
@@ -209,7 +207,7 @@ test "a designer's ninth run waits, until deleting a sweep stops one of the eigh
     _ = start_long_runs(ann, 7)
     _ = run_sweep(ann, [small_config(1)])
 
-    (eighth, ninth) = (start_long_runs(ann, 1), start_sweep(ann, 1, first_seed: 2))
+    (eighth, ninth) = (start_long_runs(ann, 1), start_sweep(ann, [small_config(2)]))
     wait(10s)
     expect finished_runs(ann, ninth) == 0
     expect ann.delete("/sweeps/{eighth}").status() == 204
@@ -286,7 +284,7 @@ test "a run that's stopped halfway saves nothing, and later comes to its usual c
   scenarios.run(slow_server.main, () => {
     ann = sign_up("ann")
     config = config_of(10, 16, (0, 15), frames: 1000, seed: 42)
-    id = submit(ann, [config]).text_at("id")
+    id = start_sweep(ann, [config])
     wait(1s)
     match how {
       "kill" => kill()
@@ -304,7 +302,7 @@ test "a run that's stopped halfway saves nothing, and later comes to its usual c
 test "a run may take longer than the minute that a job usually gets" {
   scenarios.run(slow_server.main, () => {
     ann = sign_up("ann")
-    id = submit(ann, [small_config(1, frames: 7000)]).text_at("id")
+    id = start_sweep(ann, [small_config(1, frames: 7000)])
     wait(1m)
     expect finished_runs(ann, id) == 0
     expect becomes_true(1m, () => finished_runs(ann, id) == 1)

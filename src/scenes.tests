@@ -17,9 +17,14 @@ pub fn submit(client: TestClient, configs: [Config]) -> Reply {
   client.post("/sweeps", "\{\"configurations\":{json.encode(configs)}}")
 }
 
-// Submits a sweep of small runs, whose seeds count up, and returns its id.
-pub fn start_sweep(client: TestClient, runs: Int, first_seed: Int = 1) -> Text {
-  submit(client, List.filled_by(runs, i => small_config(first_seed + i))).text_at("id")
+// Submits a sweep, and returns its id.
+pub fn start_sweep(client: TestClient, configs: [Config]) -> Text {
+  submit(client, configs).text_at("id")
+}
+
+// These take hours on the slow server, where each keeps one of its designer's eight places.
+pub fn start_long_runs(client: TestClient, runs: Int) -> Text {
+  start_sweep(client, List.filled(runs, small_config(1, frames: 1_000_000)))
 }
 
 pub fn finished_runs(client: TestClient, id: Str) -> Int {
@@ -28,7 +33,7 @@ pub fn finished_runs(client: TestClient, id: Str) -> Int {
 
 // Submits a sweep, waits until it has finished, and returns its id.
 pub fn run_sweep(client: TestClient, configs: [Config]) -> Text {
-  id = submit(client, configs).text_at("id")
+  id = start_sweep(client, configs)
   expect becomes_true(10s, () => finished_runs(client, id) == configs.size)
   id
 }

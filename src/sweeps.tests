@@ -1,7 +1,7 @@
 import server/scenarios { Reply, TestClient, becomes_true, kill, start, stored_rows, wait }
 import ./configs { design, eight_designs }
 import ./main
-import ./scenes { finished_runs, run_sweep, sign_up }
+import ./scenes { finished_runs, run_sweep, sign_up, start_sweep }
 import ./slow_server { max_jobs }
 
 with scenarios
@@ -91,7 +91,7 @@ test "a finished run is reused while the workers are busy, and an unfinished one
   scenarios.run(slow_server.main, () => {
     ann = sign_up("ann")
     _ = run_sweep(ann, usual([1, 2, 3, 4]))
-    long = scenes.submit(ann, endless([1, 2, 3, 4, 5, 6, 7, 8])).text_at("id")
+    long = start_sweep(ann, endless([1, 2, 3, 4, 5, 6, 7, 8]))
     wait(1s)
 
     expect progress(scenes.submit(ann, usual([1, 2, 3, 4]))) == (4, 4, 4)
@@ -167,7 +167,7 @@ test "a sweep keeps eight jobs going, wherever its reused runs are" {
     _ = run_sweep(ann, usual([0]))
     stretch = each(1, 10)
     seeds = List.filled_by(60, at => if at / stretch % 2 == 0 { 0 } else { at })
-    id = scenes.submit(ann, usual(seeds)).text_at("id")
+    id = start_sweep(ann, usual(seeds))
     expect becomes_true(1m, () => {
       (before, jobs) = (60 - finished_runs(ann, id), stored_rows("kit_jobs").size)
       after = 60 - finished_runs(ann, id)
@@ -182,7 +182,7 @@ test "a sweep keeps eight jobs going, wherever its reused runs are" {
 test "a finished run is reused though an older twin is waiting, which is still simulated" {
   scenarios.run(slow_server.main, () => {
     ann = sign_up("ann")
-    older = scenes.submit(ann, usual(List.filled(39, 2) + [1])).text_at("id")
+    older = start_sweep(ann, usual(List.filled(39, 2) + [1]))
     _ = run_sweep(ann, usual([1]))
     expect finished_runs(ann, older) < 32
     expect progress(scenes.submit(ann, usual([1]))) == (1, 1, 1)

@@ -1,5 +1,7 @@
 import server/scenarios { Reply, anonymous, becomes_true, set_disk_fault, wait }
-import ../configs { config_of, design, eight_designs, fixed_config, small_config, three_to_order }
+import ../configs {
+  config_of, design, eight_designs, fixed_config, small_config, small_configs, three_to_order,
+}
 import ../configuration { Config }
 import ../main
 import ../scenes { finished_runs, run_sweep, sign_up, start_sweep }
@@ -77,7 +79,7 @@ test "the page shows the chosen runs side by side" {
     ann = sign_up("ann")
     done = run_sweep(ann, [small_config(1), fixed_config(1000, seed: 2)])
     set_disk_fault(:slow(1s))
-    waiting = start_sweep(ann, 1, first_seed: 2)
+    waiting = start_sweep(ann, [small_config(2)])
 
     all = ann.get("/")
     for text in ["<td>282<td>99<td>419", "25.99%", "Nothing sent", "Not finished yet", "2 of 2"] {
@@ -147,7 +149,7 @@ test "a sweep's row says how many of its runs have finished" {
   scenarios.run(main.main, () => {
     ann = sign_up("ann")
     set_disk_fault(:slow(1s))
-    id = start_sweep(ann, 100)
+    id = start_sweep(ann, small_configs(100))
     expect becomes_true(10s, () => finished_runs(ann, id) > 0)
 
     page = ann.get("/").body
@@ -178,7 +180,7 @@ test "a sweep's row says how many of its runs were reused, if any were" {
 test "the page lists the ten newest sweeps, and any others that are being compared" {
   scenarios.run(main.main, () => {
     ann = sign_up("ann")
-    ids = List.filled_by(12, _ => start_sweep(ann, 1))
+    ids = List.filled_by(12, _ => start_sweep(ann, [small_config(1)]))
     newest = ids[2..].reversed()
     for (query, expected) in [
       ("", copy newest),
@@ -211,7 +213,7 @@ test "each link that orders the runs does what its label says" {
 test "a long comparison comes in pages" {
   scenarios.run(main.main, () => {
     ann = sign_up("ann")
-    _ = start_sweep(ann, 201)
+    _ = start_sweep(ann, small_configs(201))
     (first, last) = (ann.get("/"), ann.get("/?offset=200"))
     expect first.contains("Runs 1 to 200 of 201") and first.contains("offset=200'>Next")
     expect last.contains("Runs 201 to 201 of 201") and last.contains("Previous")
