@@ -6,6 +6,7 @@ import ../configuration { Config }
 import ../main
 import ../scenes { finished_runs, run_sweep, sign_up, start_sweep }
 import ../slow_server
+import ./reading { action_in, column_in, link_in, links_in, source_of, table_in, with_ceiling }
 
 with scenarios
 
@@ -96,27 +97,6 @@ test "the page shows the chosen runs side by side" {
   })
 }
 
-// What a person sees of some HTML.
-fn without_tags(source: Str) -> Text {
-  source.split('<').map(piece => piece.cut('>').1 else piece).join("").trim()
-}
-
-// The rows of the table that has this title, each as a map from a heading to the text under it.
-fn table_in(page: Str, title: Str) -> List<Map<Text, Text>> {
-  rest = page.cut_text("<h2>{title}</h2>").1 else panic("the page has no {title}")
-  rows = rest.cut_text("</table>").0.split_text("<tr").list()
-  headings = cells_in(rows[1], "<th>")
-  rows[2..].map(row => {
-    cells = cells_in(row, "<td>")
-    expect cells.size == headings.size
-    Map.of_pairs(List.filled_by(cells.size, at => (headings[at], cells[at])))
-  })
-}
-
-fn cells_in(row: Str, tag: Str) -> List<Text> {
-  row.split_text(tag).list()[1..].map(cell => without_tags(cell))
-}
-
 // No two of these numbers are equal, so that any swap shows. The counts are those that
 // simulation.tests has from a separate program.
 test "each of a run's numbers is under its own heading" {
@@ -124,7 +104,7 @@ test "each of a run's numbers is under its own heading" {
     ann = sign_up("ann")
     id = run_sweep(ann, [config_of(10, 16, (0, 15), frames: 1000, seed: 42)])
 
-    page = ann.get("/").body
+    page = ann.get("/")
     expect table_in(page, "Runs") == [
       Map<Text, Text>.of_pairs([
         ("Sweep", id.last_bytes(6)),
@@ -140,8 +120,8 @@ test "each of a run's numbers is under its own heading" {
         ("Of busy slots", "26.43%"),
       ]),
     ]
-    expect page.contains("12.58%<meter value='0.1258'>")
-    expect page.contains("26.43%<meter value='0.2643'>")
+    expect page.body.contains("12.58%<meter value='0.1258'>")
+    expect page.body.contains("26.43%<meter value='0.2643'>")
   })
 }
 
@@ -152,11 +132,11 @@ test "a sweep's row says how many of its runs have finished" {
     id = start_sweep(ann, small_configs(100))
     expect becomes_true(10s, () => finished_runs(ann, id) > 0)
 
-    page = ann.get("/").body
-    finished = 100 - page.count("Not finished yet")
+    page = ann.get("/")
+    finished = 100 - page.body.count("Not finished yet")
     expect 0 < finished < 100
     expect table_in(page, "Recent sweeps")[0]["Finished runs"] == "{finished} of 100"
-    expect page.contains("<progress value=\"{finished}\" max=\"100\">")
+    expect page.body.contains("<progress value=\"{finished}\" max=\"100\">")
   })
 }
 
@@ -166,12 +146,12 @@ test "a sweep's row says how many of its runs were reused, if any were" {
     _ = run_sweep(ann, design(4, 4, (0, 3), [35, 36, 37, 38, 39, 40]))
     set_disk_fault(:slow(1s))
     _ = ann.post("/forms/sweeps", "nodes=4&slots=4&windows=0-3&frames=100&seeds=39..42", :form)
-    expect table_in(ann.get("/").body, "Recent sweeps")[0]["Finished runs"] == "2 of 4, 2 reused"
+    expect table_in(ann.get("/"), "Recent sweeps")[0]["Finished runs"] == "2 of 4, 2 reused"
 
     wait(10s)
     _ = run_sweep(ann, design(4, 4, (0, 3), [42]))
     for page in ["/", "/?view=designs"] {
-      expect table_in(ann.get(page).body, "Recent sweeps").map(row => row["Finished runs"])
+      expect table_in(ann.get(page), "Recent sweeps").map(row => row["Finished runs"])
         == ["1 of 1, 1 reused", "4 of 4, 2 reused", "6 of 6"]
     }
   })
@@ -186,7 +166,7 @@ test "the page lists the ten newest sweeps, and any others that are being compar
       ("", copy newest),
       ("sweep={ids[0]}&sweep={ids[5]}", newest + [ids[0]]),
     ] {
-      rows = table_in(ann.get("/?{query}").body, "Recent sweeps")
+      rows = table_in(ann.get("/?{query}"), "Recent sweeps")
       expect rows.map(row => row["Sweep"]) == expected.map(id => copy id.last_bytes(6))
     }
   })
@@ -202,10 +182,8 @@ test "each link that orders the runs does what its label says" {
       ("Lowest rate of all slots", "Collision rate, of all slots", "0.00%, 1.00%, 12.38%"),
       ("Lowest rate of busy slots", "Of busy slots", "25.99%, 100.00%, Nothing sent"),
     ] {
-      link = ann.get("/").body.split_text("<a href='").first_where(a => a.contains(">{label}</a>"))
-        else panic("no link says {label}")
-      rows = table_in(ann.get(link.cut('\'').0).body, "Runs")
-      expect rows.map(row => row[heading]).join(", ") == column
+      ordered = ann.get(link_in(ann.get("/"), label))
+      expect column_in(ordered, "Runs", heading) == column
     }
   })
 }
@@ -227,7 +205,7 @@ test "each link, button and table in the results has an id of its own, even if r
     ann = sign_up("ann")
     for _ in 0..2 { _ = scenes.submit(ann, List.filled(101, small_config(1))) }
 
-    page = ann.get("/?offset=1").body.replace("'", "\"")
+    page = source_of(ann.get("/?offset=1"))
     expect page.contains("Previous") and page.contains("Next")
     results = page.cut_text(`<section id="results">`).1 else panic("the page has no results")
     for tag in results.split('<') {
@@ -343,30 +321,13 @@ test "whatever refuses a request, a browser gets a page to go on from, and a pro
   })
 }
 
-// The address of the first link that has this label.
-fn link_in(page: Reply, label: Str) -> Text {
-  links = page.body.replace("'", "\"").split_text("<a ").map(link => copy link.cut_text("</a>").0)
-  link = links[1..].first_where(each => without_tags("<{each}") == label)
-    else panic("no link says {label}")
-  attribute_in(link, "href")
-}
-
-fn attribute_in(source: Str, name: Str) -> Text {
-  rest = source.cut_text("{name}=\"").1 else panic("there's no {name}")
-  rest.cut('"').0.replace("&amp;", "&")
-}
-
-fn column_in(page: Reply, title: Str, heading: Str) -> Text {
-  table_in(page.body, title).map(row => row[heading]).join(", ")
-}
-
 test "each of a design's numbers is under its own heading, and only the best stands out" {
   scenarios.run(main.main, () => {
     ann = sign_up("ann")
     _ = run_sweep(ann, eight_designs() + design(5, 2, (200, 200), [1]))
 
     page = ann.get(link_in(ann.get("/"), "Designs"))
-    expect table_in(page.body, "Designs")[3] == Map<Text, Text>.of_pairs([
+    expect table_in(page, "Designs")[3] == Map<Text, Text>.of_pairs([
       ("Nodes", "4"),
       ("Slots per frame", "8"),
       ("Backoff", "0–7"),
@@ -416,19 +377,6 @@ test "switching between runs and designs keeps the chosen sweeps" {
   })
 }
 
-// The address that a browser asks for when this is typed in the page's field for the ceiling.
-fn with_ceiling(page: Reply, typed: Str) -> Text {
-  source = page.body.replace("'", "\"")
-  form = source.cut_text(`method="get"`).1 else panic("the page has no field for a ceiling")
-  fields = form.cut_text("</form>").0.split_text("<input").list()[1..].map(input => {
-    is_hidden = input.contains(`type="hidden"`)
-    value: Text = if is_hidden { attribute_in(input, "value") } else { typed }
-    "{attribute_in(input, "name")}={value.percent_encode()}"
-  })
-
-  "{attribute_in(form, "action")}?{fields.join("&")}"
-}
-
 test "a ceiling that's set on the page narrows its designs and its file" {
   scenarios.run(main.main, () => {
     ann = sign_up("ann")
@@ -437,7 +385,7 @@ test "a ceiling that's set on the page narrows its designs and its file" {
     chosen = ann.get(link_in(ann.get("/"), c.last_bytes(6)))
     page = ann.get(with_ceiling(ann.get(link_in(chosen, "Designs")), "30"))
 
-    rows = table_in(page.body, "Designs")
+    rows = table_in(page, "Designs")
     expect rows.map(row => "{row["Slots per frame"]} {row["Backoff"]} {row["Verdict"]}")
       == ["4 0–7 Best", "8 0–7 Behind"]
     expect rows[0]["Finished seeds"] == "4 of 4"
@@ -463,7 +411,7 @@ test "a ceiling that's set on the page narrows its designs and its file" {
 
 // Each design's slots per frame, window, rate of busy slots and verdict.
 fn designs_in(page: Reply) -> List<Text> {
-  table_in(page.body, "Designs")
+  table_in(page, "Designs")
     .map(row => "{row["Slots per frame"]} {row["Backoff"]} {row["Of busy slots"]} {row["Verdict"]}")
 }
 
@@ -540,7 +488,7 @@ test "paging and choosing sweeps keep the designs view and its ceiling" {
     few = run_sweep(ann, eight_designs())
 
     first = ann.get(with_ceiling(ann.get("/?view=designs"), " 30 %"))
-    expect first.contains("Designs 1 to 200 of 203") and table_in(first.body, "Designs").size == 200
+    expect first.contains("Designs 1 to 200 of 203") and table_in(first, "Designs").size == 200
     last = ann.get(link_in(first, "Next"))
     expect last.contains("Designs 201 to 203 of 203")
     expect column_in(last, "Designs", "Verdict") == "Too few seeds, Best, Behind"
@@ -555,13 +503,6 @@ test "paging and choosing sweeps keep the designs view and its ceiling" {
     expect rest.contains("Designs 1 to 200 of 201")
     expect link_in(rest, "Download CSV") == "/designs.csv?max_busy_collision_rate=0.3&sweep={many}"
   })
-}
-
-// Where the first form of this class is posted.
-fn action_in(page: Reply, class: Str) -> Text {
-  form = page.body.cut_text("<form class=\"{class}\" method=\"post\"").1
-    else panic("the page has no such form")
-  attribute_in(form, "action")
 }
 
 test "running or deleting a sweep returns to the designs, for all sweeps, with the same ceiling" {
@@ -592,12 +533,6 @@ type Choices = List<Choice> where 1 <= it.size <= 4
 
 fn query_for(ids: [Text]) -> Text { ids.map(id => "&sweep={id}").join("") }
 
-// Where each of the page's links leads.
-fn links_in(page: Reply) -> List<Text> {
-  tags = page.body.replace("'", "\"").split_text("<a ").list()
-  tags[1..].map(tag => attribute_in(tag, "href"))
-}
-
 test "whichever chosen sweeps are missing, the page shows the rest, and its links all work" (
   choices: Choices,
   is_designs: Bool,
@@ -616,7 +551,7 @@ test "whichever chosen sweeps are missing, the page shows the rest, and its link
     (title, view) = if is_designs { ("Designs", "view=designs&ceiling=90") } else { ("Runs", "") }
     page = ann.get("/?{view}{query_for(chosen)}")
     expect page.status() == 200
-    for link in links_in(page) { expect ann.get(link).status() == 200 }
+    for link in links_in(page) { expect ann.get(link.address).status() == 200 }
     expect ann.get(link_in(page, "All sweeps")).body == ann.get("/?{view}").body
     expect page.body.replace(bos, unknown)
       == ann.get("/?{view}{query_for(chosen).replace(bos, unknown)}").body
@@ -626,7 +561,7 @@ test "whichever chosen sweeps are missing, the page shows the rest, and its link
       expect not page.contains("<th>Nodes")
     } else {
       rest = ann.get("/?{view}{query_for(left)}")
-      expect table_in(page.body, title) == table_in(rest.body, title)
+      expect table_in(page, title) == table_in(rest, title)
       expect link_in(page, "Download CSV") == link_in(rest, "Download CSV")
       expect page.contains("A chosen sweep wasn't found") == (left.size < chosen.size)
     }
