@@ -32,13 +32,13 @@ test "a design is reported over its seeds, each of which counts once" with scena
     expect first.success_rate == 0.3325 and rounded(first.margin) == "0.04072"
     expect first.verdict == :best
 
-    b = run_sweep(ann, design(4, 8, (0, 7), [3, 3, 4]))
+    overlapping = run_sweep(ann, design(4, 8, (0, 7), [3, 3, 4]))
     both = only_design(ann)
     expect both
       is Line { seeds: 4, finished_seeds: 4, successes: 1067, collisions: 255, idle: 1878, .. }
     expect rounded(both.success_rate) == "0.33344" and rounded(both.margin) == "0.02151"
 
-    alone = only_design(ann, "sweep={b}")
+    alone = only_design(ann, "sweep={overlapping}")
     expect alone
       is Line { seeds: 2, finished_seeds: 2, successes: 549, collisions: 122, idle: 929, .. }
     expect rounded(alone.margin) == "0.08736"
@@ -97,15 +97,15 @@ const eight_summaries: List<Text> = [
 test "designs are ranked and judged, whichever page or sweep they're in" with scenarios {
   scenarios.run(main.main, () => {
     ann = sign_up("ann")
-    a = run_sweep(ann, design(4, 8, (0, 7), [1, 2, 3]))
-    b = run_sweep(ann, design(4, 8, (0, 7), [3, 3, 4]))
+    older = run_sweep(ann, design(4, 8, (0, 7), [1, 2, 3]))
+    newer = run_sweep(ann, design(4, 8, (0, 7), [3, 3, 4]))
     _ = run_sweep(ann, eight_designs())
     expect listing(ann).total == 8 and summaries(ann) == eight_summaries
     expect listing(ann, "offset=1&limit=1").total == 8
     expect summaries(ann, "offset=1&limit=1") == [eight_summaries[1]]
 
     before = ann.get("/designs").body
-    for id in [a, b] { expect ann.delete("/sweeps/{id}").status() == 204 }
+    for id in [older, newer] { expect ann.delete("/sweeps/{id}").status() == 204 }
     expect ann.get("/designs").body == before
   })
 }
@@ -161,11 +161,11 @@ const csv_header = "nodes,slots_per_frame,backoff_min,backoff_max,frames,seeds,f
 test "the CSV file has what the list has, with no paging" with scenarios {
   scenarios.run(main.main, () => {
     ann = sign_up("ann")
-    c = run_sweep(ann, eight_designs())
+    chosen = run_sweep(ann, eight_designs())
     expect ann.get("/designs.csv?max_busy_collision_rate=0.1").body == csv_header
 
     _ = run_sweep(ann, lone_nodes())
-    for query in ["", "sweep={c}", "max_busy_collision_rate=0.3"] {
+    for query in ["", "sweep={chosen}", "max_busy_collision_rate=0.3"] {
       reply = ann.get("/designs.csv?{query}&offset=1&limit=1")
       expect reply.header("content-disposition").contains("designs.csv")
       expect reply.body.starts_with("{csv_header}")
@@ -174,7 +174,7 @@ test "the CSV file has what the list has, with no paging" with scenarios {
 
     expect ann.get("/designs.csv").body.lines()[1] == "1,2,0,0,100,2,2,200,0,200,0,0,0.5,0,best"
     expect ann.get("/designs.csv?max_busy_collision_rate=1.5").status() == 400
-    expect sign_up("bob").get("/designs.csv?sweep={c}").status() == 404
+    expect sign_up("bob").get("/designs.csv?sweep={chosen}").status() == 404
     expect anonymous().get("/designs.csv").status() == 401
   })
 }
@@ -185,8 +185,7 @@ test "a design with no finished seed has no counts, comes last and passes any ce
     ann = sign_up("ann")
     for configs in [eight_designs(), lone_nodes()] { _ = submit(ann, configs) }
     wait(1m)
-    endless = config_of(4, 4, (0, 3), frames: 1_000_000_000)
-    e = start_sweep(ann, [endless])
+    endless = start_sweep(ann, [config_of(4, 4, (0, 3), frames: 1_000_000_000)])
     wait(1s)
 
     unfinished = "4/4/0-3 null null null null"
@@ -194,7 +193,7 @@ test "a design with no finished seed has no counts, comes last and passes any ce
     expect ann.get("/designs.csv").body.ends_with("\r\n4,4,0,3,1000000000,1,0,,,,,,,,\r\n")
     expect summaries(ann, "max_busy_collision_rate=0") == lone_summaries + [unfinished]
 
-    expect ann.delete("/sweeps/{e}").status() == 204
+    expect ann.delete("/sweeps/{endless}").status() == 204
     expect listing(ann).total == 11
   })
 }

@@ -36,15 +36,15 @@ fn usual_totals(client: TestClient) -> Text {
 test "a sweep whose runs have all been done is finished as it's accepted" {
   scenarios.run(main.main, () => {
     ann = sign_up("ann")
-    c = run_sweep(ann, eight_designs())
-    expect progress_of(ann, c) == (32, 32, 0)
+    original = run_sweep(ann, eight_designs())
+    expect progress_of(ann, original) == (32, 32, 0)
 
     reply = scenes.submit(ann, usual([1, 2, 3, 4]))
-    f = reply.text_at("id")
+    repeat = reply.text_at("id")
     expect reply.status() == 202 and reply.body.ends_with(`"runs":4,"finished":4,"reused":4}`)
-    expect ann.get("/sweeps/{f}").body == reply.body
+    expect ann.get("/sweeps/{repeat}").body == reply.body
     expect ann.get("/sweeps").json_at("sweeps.0") == reply.body
-    expect column(ann, f, "successes") == [153, 155, 173, 173]
+    expect column(ann, repeat, "successes") == [153, 155, 173, 173]
     expect ann.get("/runs.csv").body.lines().size == 1 + 32 + 4
   })
 }
@@ -55,10 +55,10 @@ test "runs are reused wherever they come, and the rest are simulated" {
     _ = run_sweep(ann, eight_designs())
 
     reply = scenes.submit(ann, usual([5, 1, 6, 1, 5]))
-    g = reply.text_at("id")
+    mixed = reply.text_at("id")
     expect progress(reply) == (5, 2, 2)
-    expect becomes_true(10s, () => progress_of(ann, g) == (5, 5, 2))
-    expect column(ann, g, "successes") == [161, 153, 156, 153, 161]
+    expect becomes_true(10s, () => progress_of(ann, mixed) == (5, 5, 2))
+    expect column(ann, mixed, "successes") == [161, 153, 156, 153, 161]
     expect usual_totals(ann)
       == `"seeds":6,"finished_seeds":6,"successes":971,"collisions":653,"idle":776`
 
@@ -103,12 +103,12 @@ test "a finished run is reused while the workers are busy, and an unfinished one
 test "a reused run outlasts the sweep that it came from, and can be reused in turn" {
   scenarios.run(main.main, () => {
     ann = sign_up("ann")
-    (c, f) = (run_sweep(ann, eight_designs()), run_sweep(ann, usual([1, 2, 3, 4])))
-    before = ann.get("/runs?sweep={f}").body
-    expect ann.delete("/sweeps/{c}").status() == 204
+    (original, repeat) = (run_sweep(ann, eight_designs()), run_sweep(ann, usual([1, 2, 3, 4])))
+    before = ann.get("/runs?sweep={repeat}").body
+    expect ann.delete("/sweeps/{original}").status() == 204
     kill()
     start([])
-    expect progress_of(ann, f) == (4, 4, 4) and ann.get("/runs?sweep={f}").body == before
+    expect progress_of(ann, repeat) == (4, 4, 4) and ann.get("/runs?sweep={repeat}").body == before
 
     id = run_sweep(ann, design(4, 4, (0, 4), [1]) + usual([1]))
     expect progress_of(ann, id) == (2, 2, 1) and column(ann, id, "successes") == [166, 153]

@@ -292,37 +292,37 @@ const tests = {
 
   async "the focus stays on a running sweep's Delete button as a run finishes"(ann) {
     const blocker = await startBlocker(ann, 8);
-    const a = await startSweep(ann, [loneNode(11), endless]);
+    const running = await startSweep(ann, [loneNode(11), endless]);
     const tab = await openPage(ann);
     firstIn(tab.sweepRows[0], "button").focus();
     assert.ok(!tab.shows(countsOf(11)));
 
     await deleteSweep(ann, blocker);
     await untilTab(tab, "the counts are shown", () => tab.shows(countsOf(11)));
-    assertFocusOnDelete(tab, 0, a);
-    await deleteSweep(ann, a);
+    assertFocusOnDelete(tab, 0, running);
+    await deleteSweep(ann, running);
     return tab;
   },
 
   async "the focus follows a Delete button when a new sweep takes its row"(ann) {
-    const a = await runSweep(ann, 11);
+    const older = await runSweep(ann, 11);
     const tab = await openPage(ann);
     firstIn(tab.sweepRows[0], "button").focus();
 
-    const b = await runSweep(ann, 12);
-    await untilTab(tab, "the new sweep is shown", () => tab.shows(b));
-    assertFocusOnDelete(tab, 1, a);
+    const newer = await runSweep(ann, 12);
+    await untilTab(tab, "the new sweep is shown", () => tab.shows(newer));
+    assertFocusOnDelete(tab, 1, older);
     return tab;
   },
 
   async "no other link or button gets the focus of a sweep that has been deleted"(ann) {
     await runSweep(ann, 12);
-    const a = await runSweep(ann, 11);
+    const doomed = await runSweep(ann, 11);
     const tab = await openPage(ann);
     firstIn(tab.sweepRows[0], "button").focus();
 
-    await deleteSweep(ann, a);
-    await untilTab(tab, "the sweep has gone", () => !tab.shows(a));
+    await deleteSweep(ann, doomed);
+    await untilTab(tab, "the sweep has gone", () => !tab.shows(doomed));
     assertFocus(tab, tab.document.body);
     return tab;
   },
@@ -331,8 +331,8 @@ const tests = {
     // The endless run takes the last place, so the one behind it is the second to finish.
     const blocker = await startBlocker(ann, 7);
     const colliding = { ...loneNode(11), nodes: 2, backoff_max: 0 };
-    const a = await startSweep(ann, [colliding, endless, loneNode(12)]);
-    await untilFinished(ann, a, 1);
+    const sweep = await startSweep(ann, [colliding, endless, loneNode(12)]);
+    await untilFinished(ann, sweep, 1);
     const tab = await openPage(ann, "/?order=collision_rate");
     assert.match(tab.runRows[0].textContent, /50.00%/);
     firstIn(tab.runRows[0], "a").focus();
@@ -341,7 +341,7 @@ const tests = {
     await untilTab(tab, "the counts are shown", () => tab.shows(countsOf(12)));
     assert.match(tab.runRows[1].textContent, /50.00%/);
     assertFocus(tab, firstIn(tab.runRows[1], "a"));
-    await deleteSweep(ann, a);
+    await deleteSweep(ann, sweep);
     return tab;
   },
 
@@ -415,27 +415,27 @@ const tests = {
     return tab;
   },
 
-  async "deleting chosen sweeps leaves the page, the others, and a ceiling that's being typed"(cat) {
-    const h = await runAll(cat, design(4, 4, 7, 100, [1, 2, 3, 4]));
-    const j = await runAll(cat, design(4, 8, 7, 100, [1, 2, 3, 4]));
-    await runAll(cat, [...design(4, 4, 7, 100, [1064]), ...design(2, 65_535, 65_534, 20, [1, 5])]);
-    const tab = await openPage(cat, `/?view=designs&ceiling=50&sweep=${h}&sweep=${j}`);
+  async "deleting chosen sweeps leaves the page, the others, and a ceiling that's being typed"(ann) {
+    const fourSlots = await runAll(ann, design(4, 4, 7, 100, [1, 2, 3, 4]));
+    const eightSlots = await runAll(ann, design(4, 8, 7, 100, [1, 2, 3, 4]));
+    await runAll(ann, [...design(4, 4, 7, 100, [1064]), ...design(2, 65_535, 65_534, 20, [1, 5])]);
+    const tab = await openPage(ann, `/?view=designs&ceiling=50&sweep=${fourSlots}&sweep=${eightSlots}`);
     const ceiling = () =>
       tab.document.querySelectorAll("input").find((field) => field.getAttribute("name") === "ceiling");
     const link = (label) => tab.document.querySelectorAll("a").find((a) => a.textContent === label);
-    const follow = async (address) => (await cat(address)).text();
+    const follow = async (address) => (await ann(address)).text();
     ceiling().focus();
     ceiling().value = "25";
 
     async function deleteUntilShown(id, notice) {
-      await deleteSweep(cat, id);
+      await deleteSweep(ann, id);
       await untilTab(tab, "the page changes", () => tab.navigatedTo || tab.shows(notice));
       assert.equal(tab.navigatedTo, null);
       assertFocus(tab, ceiling());
       assert.equal(ceiling().value, "25");
     }
 
-    await deleteUntilShown(h, "A chosen sweep wasn't found");
+    await deleteUntilShown(fourSlots, "A chosen sweep wasn't found");
     assert.deepEqual(cellsIn(tab, [0, 1, 9]), ["4 8 Best"]);
     assert.match(await follow(link("Download CSV").href), /^nodes.*\r\n4,8,0,7,100,4,4,.*\r\n$/);
     assert.match(await follow(link("Runs").href), /Runs 1 to 4 of 4/);
@@ -443,10 +443,10 @@ const tests = {
       .map((field) => [field.getAttribute("name"), field.value ?? field.getAttribute("value")]);
     assert.match(await follow(`/?${new URLSearchParams(applied)}`), /19.29%.*Designs 1 to 1 of 1/s);
     for (const path of ["/runs", "/designs", "/runs.csv", "/designs.csv"]) {
-      assert.equal((await cat(`${path}?sweep=${h}&sweep=${j}`)).status, 404);
+      assert.equal((await ann(`${path}?sweep=${fourSlots}&sweep=${eightSlots}`)).status, 404);
     }
 
-    await deleteUntilShown(j, "No chosen sweep was found");
+    await deleteUntilShown(eightSlots, "No chosen sweep was found");
     assert.ok(!tab.shows("Success rate") && !link("Download CSV"));
     assert.match(await follow(link("All sweeps").href), /Designs 1 to 2 of 2/);
     return tab;

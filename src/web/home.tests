@@ -2,7 +2,6 @@ import server/scenarios { Reply, anonymous, becomes_true, set_disk_fault, wait }
 import ../configs {
   config_of, design, eight_designs, fixed_config, small_config, small_configs, three_to_order,
 }
-import ../configuration { Config }
 import ../main
 import ../scenes { finished_runs, run_sweep, sign_up, start_sweep }
 import ../slow_server
@@ -380,9 +379,9 @@ test "switching between runs and designs keeps the chosen sweeps" {
 test "a ceiling that's set on the page narrows its designs and its file" {
   scenarios.run(main.main, () => {
     ann = sign_up("ann")
-    c = run_sweep(ann, eight_designs())
+    id = run_sweep(ann, eight_designs())
     _ = run_sweep(ann, design(1, 2, (0, 0), [1, 2]))
-    chosen = ann.get(link_in(ann.get("/"), c.last_bytes(6)))
+    chosen = ann.get(link_in(ann.get("/"), id.last_bytes(6)))
     page = ann.get(with_ceiling(ann.get(link_in(chosen, "Designs")), "30"))
 
     rows = table_in(page, "Designs")
@@ -394,7 +393,7 @@ test "a ceiling that's set on the page narrows its designs and its file" {
 
     file = ann.get(link_in(page, "Download CSV")).body
     expect file.lines().size == 3
-    expect file == ann.get("/designs.csv?sweep={c}&max_busy_collision_rate=0.3").body
+    expect file == ann.get("/designs.csv?sweep={id}&max_busy_collision_rate=0.3").body
 
     for blank in ["", " "] {
       expect ann.get(with_ceiling(page, blank)).contains("Designs 1 to 8 of 8")
@@ -415,30 +414,26 @@ fn designs_in(page: Reply) -> List<Text> {
     .map(row => "{row["Slots per frame"]} {row["Backoff"]} {row["Of busy slots"]} {row["Verdict"]}")
 }
 
-// The ticket's sweeps H and J. Its K is too long for a scene, so test/live.mjs has that.
-fn sweep_h() -> List<Config> { design(4, 4, (0, 7), [1, 2, 3, 4]) }
-fn sweep_j() -> List<Config> { design(4, 8, (0, 7), [1, 2, 3, 4]) }
-
 test "typing the best design's rate of busy slots as the ceiling keeps it" {
   scenarios.run(main.main, () => {
-    cat = sign_up("cat")
-    for configs in [sweep_h(), sweep_j()] { _ = run_sweep(cat, configs) }
+    ann = sign_up("ann")
+    for slots in [4, 8] { _ = run_sweep(ann, design(4, slots, (0, 7), [1, 2, 3, 4])) }
 
-    page = cat.get("/?view=designs")
+    page = ann.get("/?view=designs")
     both: List<Text> = ["4 0–7 27.75% Best", "8 0–7 19.29% Behind"]
     expect designs_in(page) == both and page.contains("rounded up")
     expect column_in(page, "Designs", "Collision rate, of all slots") == "14.06%, 7.97%"
-    expect designs_in(cat.get(with_ceiling(page, "27.75"))) == both
-    expect designs_in(cat.get(with_ceiling(page, "27.74"))) == ["8 0–7 19.29% Best"]
-    expect cat.get("/designs").json_at("designs.0.busy_collision_rate") == "{225.0 / 811.0}"
+    expect designs_in(ann.get(with_ceiling(page, "27.75"))) == both
+    expect designs_in(ann.get(with_ceiling(page, "27.74"))) == ["8 0–7 19.29% Best"]
+    expect ann.get("/designs").json_at("designs.0.busy_collision_rate") == "{225.0 / 811.0}"
   })
 }
 
 test "a run's rate of busy slots is rounded up too" {
   scenarios.run(main.main, () => {
-    cat = sign_up("cat")
-    _ = run_sweep(cat, sweep_h())
-    page = cat.get("/")
+    ann = sign_up("ann")
+    _ = run_sweep(ann, design(4, 4, (0, 7), [1, 2, 3, 4]))
+    page = ann.get("/")
     expect column_in(page, "Runs", "Of busy slots") == "28.72%, 26.61%, 27.10%, 28.58%"
     expect page.contains("rounded up")
   })
@@ -470,10 +465,10 @@ test "a design's rate of busy slots, as it's shown, is the lowest ceiling in hun
 test "a bad ceiling comes back as it was typed, and can be mended" {
   scenarios.run(main.main, () => {
     ann = sign_up("ann")
-    c = run_sweep(ann, eight_designs())
+    id = run_sweep(ann, eight_designs())
     _ = run_sweep(ann, design(1, 2, (0, 0), [1, 2]))
     for (typed, shown) in [("101", "101"), ("-1", "-1"), ("NaN", "NaN"), ("<x>", "&lt;x&gt;")] {
-      refused = ann.get(with_ceiling(ann.get("/?view=designs&sweep={c}"), typed))
+      refused = ann.get(with_ceiling(ann.get("/?view=designs&sweep={id}"), typed))
       expect refused.status() == 400 and refused.contains("must be a percentage from 0 to 100")
       expect refused.body.contains("name=\"ceiling\" value=\"{shown}\"")
       expect ann.get(with_ceiling(refused, "30")).contains("Designs 1 to 2 of 2")
@@ -508,8 +503,8 @@ test "paging and choosing sweeps keep the designs view and its ceiling" {
 test "running or deleting a sweep returns to the designs, for all sweeps, with the same ceiling" {
   scenarios.run(main.main, () => {
     ann = sign_up("ann")
-    c = run_sweep(ann, eight_designs())
-    page = ann.get(with_ceiling(ann.get("/?view=designs&sweep={c}&offset=1"), "+30%"))
+    id = run_sweep(ann, eight_designs())
+    page = ann.get(with_ceiling(ann.get("/?view=designs&sweep={id}&offset=1"), "+30%"))
 
     // A form that was refused still remembers the view.
     form = "slots=2&windows=0&frames=100&seeds=1"
@@ -543,7 +538,7 @@ test "whichever chosen sweeps are missing, the page shows the rest, and its link
     ann = sign_up("ann")
     own = List.filled_by(4, at => run_sweep(ann, design(at + 1, 8, (0, 7), [1, 2])))
     expect ann.delete("/sweeps/{own[2]}").status() == 204
-    (bos, unknown) = (run_sweep(sign_up("bo"), sweep_h()), "f".repeat(32))
+    (bos, unknown) = (run_sweep(sign_up("bo"), design(4, 4, (0, 7), [1, 2, 3, 4])), "f".repeat(32))
     ids = own[..3] + [bos, unknown]
     chosen = choices.map(choice => ids[Int(choice)])
     left = chosen.filter(id => own[..2].has(id))
@@ -578,7 +573,7 @@ test "a page whose only sweep has gone says so, and its Delete button still lead
   view = each("", "view=designs&ceiling=30")
   scenarios.run(main.main, () => {
     ann = sign_up("ann")
-    id = run_sweep(ann, sweep_h())
+    id = run_sweep(ann, design(4, 4, (0, 7), [1, 2, 3, 4]))
     stale = ann.get("/?{view}&sweep={id}")
     expect ann.delete("/sweeps/{id}").status() == 204
 
