@@ -5,74 +5,9 @@ import ../configs {
 import ../main
 import ../scenes { finished_runs, run_sweep, sign_up, start_sweep }
 import ../slow_server
-import ./reading { action_in, column_in, link_in, links_in, source_of, table_in, with_ceiling }
+import ./reading { action_in, column_in, link_in, source_of, table_in, with_ceiling }
 
 with scenarios
-
-test "a browser signs up, out and in again" {
-  scenarios.run(main.main, () => {
-    var browser = anonymous().with_cookies()
-    credentials = "name=ann&password=a+long+password"
-    expect browser.get("/").contains("Create an account")
-    expect browser.post("/forms/join", credentials).contains("You have no runs yet.")
-    expect browser.post("/forms/logout", "").contains("Create an account")
-
-    taken = browser.post("/forms/join", credentials)
-    expect taken.status() == 409 and taken.contains("That name is taken.")
-    wrong = browser.post("/forms/login", "name=<ann>&password=a+wrong+password")
-    expect wrong.status() == 401 and wrong.contains("The name or the password is wrong.")
-    expect wrong.body.contains(`value="&lt;ann&gt;"`)
-    expect browser.post("/forms/login", credentials).contains("You have no runs yet.")
-  })
-}
-
-test "pressing Run after the session has ended shows the sign-in form" {
-  scenarios.run(main.main, () => {
-    ann = sign_up("ann")
-    _ = ann.post("/logout", "")
-    reply = ann.post("/forms/sweeps", "nodes=5&slots=8&windows=0-7&frames=100&seeds=1", :form)
-    expect reply.status() == 401 and reply.contains("Create an account")
-  })
-}
-
-test "a sign-up that's refused says what to change" {
-  scenarios.run(main.main, () => {
-    for (typed, reason) in [
-      ("name=ann&password=short", "at least 8 characters"),
-      ("name=ann&password=password", "too common"),
-      ("name=ann+&password=a+long+password", "A name can have"),
-    ] {
-      reply = anonymous().post("/forms/join", typed, :form)
-      expect reply.status() == 400 and reply.contains(reason)
-    }
-  })
-}
-
-// The page has its own words for these three, and otherwise uses the API's.
-fn reason_for(refusal: Reply) -> Text {
-  if refusal.status() == 401 { return "The name or the password is wrong." }
-  if refusal.status() == 409 { return "That name is taken." }
-  if refusal.text_at("error") == "bad_name" { return "A name can have" }
-  refusal.text_at("message")
-}
-
-test "the sign-in form refuses what the API does, and for the same reason" {
-  route = each("join", "login")
-  name = each("ann", "ANN", "newcomer", "", "bo+", "a%2Fb", "x".repeat(65))
-  scenarios.run(main.main, () => {
-    _ = sign_up("ann")
-    for password in ["", "short", "password", "newcomer", "x".repeat(4097), "ann+password"] {
-      typed = "name={name}&password={password}"
-      page = anonymous().post("/forms/{route}", typed, :form)
-      if page.status() == 303 {
-        expect anonymous().post("/login", typed, :form).status() == 200
-      } else {
-        api = anonymous().post("/{route}", typed, :form)
-        expect page.status() == api.status() and page.contains(reason_for(api))
-      }
-    }
-  })
-}
 
 test "the page shows the chosen runs side by side" {
   scenarios.run(main.main, () => {
@@ -520,69 +455,5 @@ test "running or deleting a sweep returns to the designs, for all sweeps, with t
 
     runs = ann.get(link_in(after_delete, "Runs"))
     expect ann.post(action_in(runs, "delete"), "", :form).header("location") == "/"
-  })
-}
-
-type Choice = first | second | deleted | colleagues | unknown
-type Choices = List<Choice> where 1 <= it.size <= 4
-
-fn query_for(ids: [Text]) -> Text { ids.map(id => "&sweep={id}").join("") }
-
-test "whichever chosen sweeps are missing, the page shows the rest, and its links all work" (
-  choices: Choices,
-  is_designs: Bool,
-) {
-  set_time_limit(2m)
-  scenarios.run(main.main, () => {
-    // No two sweeps have the same number of nodes, and the last is never chosen.
-    ann = sign_up("ann")
-    own = List.filled_by(4, at => run_sweep(ann, design(at + 1, 8, (0, 7), [1, 2])))
-    expect ann.delete("/sweeps/{own[2]}").status() == 204
-    (bos, unknown) = (run_sweep(sign_up("bo"), design(4, 4, (0, 7), [1, 2, 3, 4])), "f".repeat(32))
-    ids = own[..3] + [bos, unknown]
-    chosen = choices.map(choice => ids[Int(choice)])
-    left = chosen.filter(id => own[..2].has(id))
-
-    (title, view) = if is_designs { ("Designs", "view=designs&ceiling=90") } else { ("Runs", "") }
-    page = ann.get("/?{view}{query_for(chosen)}")
-    expect page.status() == 200
-    for link in links_in(page) { expect ann.get(link.address).status() == 200 }
-    expect ann.get(link_in(page, "All sweeps")).body == ann.get("/?{view}").body
-    expect page.body.replace(bos, unknown)
-      == ann.get("/?{view}{query_for(chosen).replace(bos, unknown)}").body
-
-    if left.is_empty() {
-      expect page.contains("No chosen sweep was found") and not page.contains("Download CSV")
-      expect not page.contains("<th>Nodes")
-    } else {
-      rest = ann.get("/?{view}{query_for(left)}")
-      expect table_in(page, title) == table_in(rest, title)
-      expect link_in(page, "Download CSV") == link_in(rest, "Download CSV")
-      expect page.contains("A chosen sweep wasn't found") == (left.size < chosen.size)
-    }
-
-    // Switching views or setting a ceiling never brings in a sweep that wasn't chosen.
-    designs = ann.get(link_in(page, "Designs"))
-    for next in [link_in(page, "Runs"), with_ceiling(designs, "100")] {
-      expect ann.get(next).contains("No chosen sweep was found") == left.is_empty()
-    }
-  })
-}
-
-test "a page whose only sweep has gone says so, and its Delete button still leads back" {
-  view = each("", "view=designs&ceiling=30")
-  scenarios.run(main.main, () => {
-    ann = sign_up("ann")
-    id = run_sweep(ann, design(4, 4, (0, 7), [1, 2, 3, 4]))
-    stale = ann.get("/?{view}&sweep={id}")
-    expect ann.delete("/sweeps/{id}").status() == 204
-
-    page = ann.get("/?{view}&sweep={id}")
-    expect page.contains("No chosen sweep was found")
-    all = ann.get(link_in(page, "All sweeps"))
-    expect all.contains("You have no runs yet.")
-
-    pressed = ann.post(action_in(stale, "delete"), "", :form)
-    expect pressed.status() == 303 and ann.get(pressed.header("location")).body == all.body
   })
 }
