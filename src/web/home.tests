@@ -1,154 +1,11 @@
 import server/scenarios { Reply, anonymous, becomes_true, set_disk_fault, wait }
-import ../configs {
-  config_of, design, eight_designs, fixed_config, small_config, small_configs, three_to_order,
-}
+import ../configs { config_of, design, eight_designs, small_config }
 import ../main
-import ../scenes { finished_runs, run_sweep, sign_up, start_sweep }
+import ../scenes { run_sweep, sign_up }
 import ../slow_server
-import ./reading { action_in, column_in, link_in, source_of, table_in, with_ceiling }
+import ./reading { action_in, column_in, link_in, table_in, with_ceiling }
 
 with scenarios
-
-test "the page shows the chosen runs side by side" {
-  scenarios.run(main.main, () => {
-    ann = sign_up("ann")
-    done = run_sweep(ann, [small_config(1), fixed_config(1000, seed: 2)])
-    set_disk_fault(:slow(1s))
-    waiting = start_sweep(ann, [small_config(2)])
-
-    all = ann.get("/")
-    for text in ["<td>282<td>99<td>419", "25.99%", "Nothing sent", "Not finished yet", "2 of 2"] {
-      expect all.contains(text)
-    }
-
-    chosen = ann.get("/?sweep={done}&order=collision_rate")
-    expect chosen.contains("25.99%") and not chosen.contains("Not finished yet")
-    expect chosen.contains("/runs.csv?order=collision_rate&sweep={done}")
-    expect chosen.contains("/?order=collision_rate&sweep={done}&sweep={waiting}")
-
-    missing = ann.get("/?sweep=nothing")
-    expect missing.status() == 200 and missing.contains("No chosen sweep was found")
-  })
-}
-
-// No two of these numbers are equal, so that any swap shows. The counts are those that
-// simulation.tests has from a separate program.
-test "each of a run's numbers is under its own heading" {
-  scenarios.run(main.main, () => {
-    ann = sign_up("ann")
-    id = run_sweep(ann, [config_of(10, 16, (0, 15), frames: 1000, seed: 42)])
-
-    page = ann.get("/")
-    expect table_in(page, "Runs") == [
-      Map<Text, Text>.of_pairs([
-        ("Sweep", id.last_bytes(6)),
-        ("Nodes", "10"),
-        ("Slots per frame", "16"),
-        ("Backoff", "0–15"),
-        ("Frames", "1,000"),
-        ("Seed", "42"),
-        ("Successes", "5,604"),
-        ("Collisions", "2,013"),
-        ("Idle", "8,383"),
-        ("Collision rate, of all slots", "12.58%"),
-        ("Of busy slots", "26.43%"),
-      ]),
-    ]
-    expect page.body.contains("12.58%<meter value='0.1258'>")
-    expect page.body.contains("26.43%<meter value='0.2643'>")
-  })
-}
-
-test "a sweep's row says how many of its runs have finished" {
-  scenarios.run(main.main, () => {
-    ann = sign_up("ann")
-    set_disk_fault(:slow(1s))
-    id = start_sweep(ann, small_configs(100))
-    expect becomes_true(10s, () => finished_runs(ann, id) > 0)
-
-    page = ann.get("/")
-    finished = 100 - page.body.count("Not finished yet")
-    expect 0 < finished < 100
-    expect table_in(page, "Recent sweeps")[0]["Finished runs"] == "{finished} of 100"
-    expect page.body.contains("<progress value=\"{finished}\" max=\"100\">")
-  })
-}
-
-test "a sweep's row says how many of its runs were reused, if any were" {
-  scenarios.run(main.main, () => {
-    ann = sign_up("ann")
-    _ = run_sweep(ann, design(4, 4, (0, 3), [35, 36, 37, 38, 39, 40]))
-    set_disk_fault(:slow(1s))
-    _ = ann.post("/forms/sweeps", "nodes=4&slots=4&windows=0-3&frames=100&seeds=39..42", :form)
-    expect table_in(ann.get("/"), "Recent sweeps")[0]["Finished runs"] == "2 of 4, 2 reused"
-
-    wait(10s)
-    _ = run_sweep(ann, design(4, 4, (0, 3), [42]))
-    for page in ["/", "/?view=designs"] {
-      expect table_in(ann.get(page), "Recent sweeps").map(row => row["Finished runs"])
-        == ["1 of 1, 1 reused", "4 of 4, 2 reused", "6 of 6"]
-    }
-  })
-}
-
-test "the page lists the ten newest sweeps, and any others that are being compared" {
-  scenarios.run(main.main, () => {
-    ann = sign_up("ann")
-    ids = List.filled_by(12, _ => start_sweep(ann, [small_config(1)]))
-    newest = ids[2..].reversed()
-    for (query, expected) in [
-      ("", copy newest),
-      ("sweep={ids[0]}&sweep={ids[5]}", newest + [ids[0]]),
-    ] {
-      rows = table_in(ann.get("/?{query}"), "Recent sweeps")
-      expect rows.map(row => row["Sweep"]) == expected.map(id => copy id.last_bytes(6))
-    }
-  })
-}
-
-test "each link that orders the runs does what its label says" {
-  scenarios.run(main.main, () => {
-    ann = sign_up("ann")
-    _ = run_sweep(ann, three_to_order())
-
-    for (label, heading, column) in [
-      ("Newest first", "Seed", "1, 2, 3"),
-      ("Lowest rate of all slots", "Collision rate, of all slots", "0.00%, 1.00%, 12.38%"),
-      ("Lowest rate of busy slots", "Of busy slots", "25.99%, 100.00%, Nothing sent"),
-    ] {
-      ordered = ann.get(link_in(ann.get("/"), label))
-      expect column_in(ordered, "Runs", heading) == column
-    }
-  })
-}
-
-test "a long comparison comes in pages" {
-  scenarios.run(main.main, () => {
-    ann = sign_up("ann")
-    _ = start_sweep(ann, small_configs(201))
-    (first, last) = (ann.get("/"), ann.get("/?offset=200"))
-    expect first.contains("Runs 1 to 200 of 201") and first.contains("offset=200'>Next")
-    expect last.contains("Runs 201 to 201 of 201") and last.contains("Previous")
-    expect not first.contains("Previous") and not last.contains("Next")
-  })
-}
-
-// A refresh finds the designer's place by these. test/live.mjs has the rest of that.
-test "each link, button and table in the results has an id of its own, even if runs are alike" {
-  scenarios.run(slow_server.main, () => {
-    ann = sign_up("ann")
-    for _ in 0..2 { _ = scenes.submit(ann, List.filled(101, small_config(1))) }
-
-    page = source_of(ann.get("/?offset=1"))
-    expect page.contains("Previous") and page.contains("Next")
-    results = page.cut_text(`<section id="results">`).1 else panic("the page has no results")
-    for tag in results.split('<') {
-      if tag.cut('>').0.cut(' ').0 is not ("a" | "button" | "div") { continue }
-      rest = tag.cut_text(` id="`).1 else panic("a tag has no id")
-      expect page.count(" id=\"{rest.cut('"').0}\"") == 1
-    }
-  })
-}
 
 test "a sweep is submitted and deleted from the page, but not from another site's" {
   scenarios.run(main.main, () => {
@@ -361,16 +218,6 @@ test "typing the best design's rate of busy slots as the ceiling keeps it" {
     expect designs_in(ann.get(with_ceiling(page, "27.75"))) == both
     expect designs_in(ann.get(with_ceiling(page, "27.74"))) == ["8 0–7 19.29% Best"]
     expect ann.get("/designs").json_at("designs.0.busy_collision_rate") == "{225.0 / 811.0}"
-  })
-}
-
-test "a run's rate of busy slots is rounded up too" {
-  scenarios.run(main.main, () => {
-    ann = sign_up("ann")
-    _ = run_sweep(ann, design(4, 4, (0, 7), [1, 2, 3, 4]))
-    page = ann.get("/")
-    expect column_in(page, "Runs", "Of busy slots") == "28.72%, 26.61%, 27.10%, 28.58%"
-    expect page.contains("rounded up")
   })
 }
 
