@@ -54,13 +54,6 @@ const deleteSweep = (ann, id) => ann(`/sweeps/${id}`, { method: "DELETE" });
 const untilFinished = (ann, id, runs) =>
   until("the runs finish", async () => (await (await ann(`/sweeps/${id}`)).json()).finished === runs);
 
-// Runs a sweep of one `loneNode`, and returns its id.
-async function runSweep(ann, frames) {
-  const id = await startSweep(ann, [loneNode(frames)]);
-  await untilFinished(ann, id, 1);
-  return id;
-}
-
 // Takes some of the eight places for a designer's runs in progress, until it's deleted.
 const startBlocker = (ann, places) => startSweep(ann, withSeeds(places, () => endless));
 
@@ -75,7 +68,7 @@ async function openPage(ann, path = "/") {
 }
 
 // Runs a sweep, and returns its id.
-async function runAll(ann, configurations) {
+async function runSweep(ann, configurations) {
   const id = await startSweep(ann, configurations);
   await untilFinished(ann, id, configurations.length);
   return id;
@@ -89,6 +82,12 @@ const cellsIn = (tab, columns) =>
   tab.runRows.map((row) => columns.map((at) => row.children[at].textContent.trim()).join(" "));
 
 const firstIn = (element, selector) => element.querySelectorAll(selector)[0];
+
+const fieldIn = (tab, name) =>
+  tab.document.querySelectorAll("input").find((field) => field.getAttribute("name") === name);
+
+const linkIn = (tab, label) =>
+  tab.document.querySelectorAll("a").find((link) => link.textContent === label);
 
 function assertFocus(tab, expected) {
   const actual = tab.document.activeElement;
@@ -135,10 +134,10 @@ async function recordPages(ann) {
   await record();
   await deleteSweep(ann, other);
   await record();
-  for (let sweep = 0; sweep < 10; sweep++) await runSweep(ann, 11);
+  for (let sweep = 0; sweep < 10; sweep++) await runSweep(ann, [loneNode(11)]);
   await record();
   for (const runs of [200, 2]) {
-    await untilFinished(ann, await startSweep(ann, thinningOut(runs)), runs);
+    await runSweep(ann, thinningOut(runs));
     await record();
   }
 
@@ -196,7 +195,7 @@ const tests = {
     assert.equal(tab.refreshTimes.length, 1);
 
     for (const frames of [11, 12]) {
-      await runSweep(ann, frames);
+      await runSweep(ann, [loneNode(frames)]);
       await untilTab(tab, "the counts are shown", () => tab.shows(countsOf(frames)));
     }
 
@@ -206,11 +205,11 @@ const tests = {
 
   async "it refreshes at most once a second, and misses nothing that came in between"(ann) {
     const tab = await openPage(ann);
-    await runSweep(ann, 11);
+    await runSweep(ann, [loneNode(11)]);
     await until("the page has refreshed", () => tab.timers.length > 0);
 
     const received = tab.streams[0].received;
-    await runSweep(ann, 12);
+    await runSweep(ann, [loneNode(12)]);
     await until("the page is told", () => tab.streams[0].received > received);
     await sleep(500); // so that the last event comes during the pause
     await tab.pass(999);
@@ -226,7 +225,7 @@ const tests = {
     const tab = await openPage(ann);
     tab.setHidden(true);
     assert.equal(tab.openStreams.length, 0);
-    await runSweep(ann, 11);
+    await runSweep(ann, [loneNode(11)]);
     await tab.pass(10_000);
     assert.equal(tab.refreshTimes.length, 1);
 
@@ -244,7 +243,7 @@ const tests = {
       () => { throw new TypeError("the network is down"); },
     ];
 
-    await runSweep(ann, 11);
+    await runSweep(ann, [loneNode(11)]);
     await untilTab(tab, "the counts are shown", () => tab.shows(countsOf(11)));
     assert.equal(tab.navigatedTo, null);
     return tab;
@@ -257,16 +256,16 @@ const tests = {
     tab.setHidden(false);
     await untilTab(tab, "a stream has an event", () => tab.openStreams[0]?.received > 0);
 
-    await runSweep(ann, 11);
+    await runSweep(ann, [loneNode(11)]);
     await untilTab(tab, "the counts are shown", () => tab.shows(countsOf(11)));
     return tab;
   },
 
   async "a refresh keeps the chosen sweep, and reloads the page once the designer signs out"(ann) {
-    const chosen = await runSweep(ann, 11);
+    const chosen = await runSweep(ann, [loneNode(11)]);
     const address = `/?order=collision_rate&sweep=${chosen}`;
     const tab = await openPage(ann, address);
-    const other = await runSweep(ann, 12);
+    const other = await runSweep(ann, [loneNode(12)]);
     await untilTab(tab, "both have finished", () => tab.shows(other) && !tab.shows("0 of 1"));
     assert.ok(tab.shows(countsOf(11)) && !tab.shows(countsOf(12)));
 
@@ -277,7 +276,7 @@ const tests = {
   },
 
   async "a sweep is deleted only if the designer confirms it"(ann) {
-    await runSweep(ann, 11);
+    await runSweep(ann, [loneNode(11)]);
     const tab = await openPage(ann);
     const [target] = tab.results.querySelectorAll("form");
     for (const confirms of [false, true]) {
@@ -305,19 +304,19 @@ const tests = {
   },
 
   async "the focus follows a Delete button when a new sweep takes its row"(ann) {
-    const older = await runSweep(ann, 11);
+    const older = await runSweep(ann, [loneNode(11)]);
     const tab = await openPage(ann);
     firstIn(tab.sweepRows[0], "button").focus();
 
-    const newer = await runSweep(ann, 12);
+    const newer = await runSweep(ann, [loneNode(12)]);
     await untilTab(tab, "the new sweep is shown", () => tab.shows(newer));
     assertFocusOnDelete(tab, 1, older);
     return tab;
   },
 
   async "no other link or button gets the focus of a sweep that has been deleted"(ann) {
-    await runSweep(ann, 12);
-    const doomed = await runSweep(ann, 11);
+    await runSweep(ann, [loneNode(12)]);
+    const doomed = await runSweep(ann, [loneNode(11)]);
     const tab = await openPage(ann);
     firstIn(tab.sweepRows[0], "button").focus();
 
@@ -346,64 +345,56 @@ const tests = {
   },
 
   async "a refresh scrolls neither the tables nor the page"(ann) {
-    await runSweep(ann, 11);
+    await runSweep(ann, [loneNode(11)]);
     const tab = await openPage(ann);
-    const download = () =>
-      tab.results.querySelectorAll("a").find((link) => link.textContent === "Download CSV");
-    download().focus();
+    linkIn(tab, "Download CSV").focus();
     tab.tables[0].scrollLeft = 40;
     tab.tables[1].scrollLeft = 300;
     tab.document.scrollY = 70;
 
-    await runSweep(ann, 12);
+    await runSweep(ann, [loneNode(12)]);
     await untilTab(tab, "the counts are shown", () => tab.shows(countsOf(12)));
     assert.deepEqual(tab.tables.map((table) => table.scrollLeft), [40, 300]);
-    assertFocus(tab, download());
+    assertFocus(tab, linkIn(tab, "Download CSV"));
     assert.equal(tab.document.scrollY, 70);
     return tab;
   },
 
   async "a designer who moves to a field before the reply comes stays there"(ann) {
-    await runSweep(ann, 11);
+    await runSweep(ann, [loneNode(11)]);
     const tab = await openPage(ann);
-    const seeds = () =>
-      tab.document.querySelectorAll("input").find((field) => field.getAttribute("name") === "seeds");
     firstIn(tab.sweepRows[0], "button").focus();
 
     const reply = tab.holdNextReply();
-    await runSweep(ann, 12);
+    await runSweep(ann, [loneNode(12)]);
     await untilTab(tab, "a refresh is asked for", () => tab.faults.length === 0);
-    seeds().focus();
-    seeds().value = "7";
+    fieldIn(tab, "seeds").focus();
+    fieldIn(tab, "seeds").value = "7";
 
     reply(await (await ann("/")).text());
     await untilTab(tab, "the counts are shown", () => tab.shows(countsOf(12)));
-    assertFocus(tab, seeds());
-    assert.equal(seeds().value, "7");
+    assertFocus(tab, fieldIn(tab, "seeds"));
+    assert.equal(fieldIn(tab, "seeds").value, "7");
     return tab;
   },
 
   async "a refresh keeps the ceiling that was set, and leaves alone one that's being typed"(ann) {
-    const fourNodes = (backoff_max) =>
-      withSeeds(4, () => ({ ...loneNode(100), nodes: 4, slots_per_frame: 4, backoff_max }));
-    await untilFinished(ann, await startSweep(ann, [...fourNodes(0), ...fourNodes(15)]), 8);
+    await runSweep(ann, [0, 15].flatMap((high) => design(4, 4, high, 100, [0, 1, 2, 3])));
     const tab = await openPage(ann, "/?view=designs&ceiling=30");
-    const ceiling = () =>
-      tab.document.querySelectorAll("input").find((field) => field.getAttribute("name") === "ceiling");
     assert.ok(tab.shows("Designs 1 to 1 of 1"));
-    ceiling().focus();
-    ceiling().value = "25";
+    fieldIn(tab, "ceiling").focus();
+    fieldIn(tab, "ceiling").value = "25";
 
-    await runSweep(ann, 11);
+    await runSweep(ann, [loneNode(11)]);
     await untilTab(tab, "the new design is shown", () => tab.shows("Too few seeds"));
     assert.ok(tab.shows("Designs 1 to 2 of 2"));
-    assertFocus(tab, ceiling());
-    assert.equal(ceiling().value, "25");
+    assertFocus(tab, fieldIn(tab, "ceiling"));
+    assert.equal(fieldIn(tab, "ceiling").value, "25");
     return tab;
   },
 
   async "an exact rate of busy slots stays as it is, and the least shows as 0.01%"(ann) {
-    await runAll(ann, [...design(4, 4, 7, 100, [1064]), ...design(2, 65_535, 65_534, 20_000, [1, 5])]);
+    await runSweep(ann, [...design(4, 4, 7, 100, [1064]), ...design(2, 65_535, 65_534, 20_000, [1, 5])]);
     for (const [ceiling, nodes] of [["28.00", ["2", "4"]], ["0.01", ["2"]]]) {
       const designs = await Tab.open(ann, `/?view=designs&ceiling=${ceiling}`);
       assert.deepEqual(cellsIn(designs, [0]), nodes);
@@ -416,30 +407,27 @@ const tests = {
   },
 
   async "deleting chosen sweeps leaves the page, the others, and a ceiling that's being typed"(ann) {
-    const fourSlots = await runAll(ann, design(4, 4, 7, 100, [1, 2, 3, 4]));
-    const eightSlots = await runAll(ann, design(4, 8, 7, 100, [1, 2, 3, 4]));
-    await runAll(ann, [...design(4, 4, 7, 100, [1064]), ...design(2, 65_535, 65_534, 20, [1, 5])]);
+    const fourSlots = await runSweep(ann, design(4, 4, 7, 100, [1, 2, 3, 4]));
+    const eightSlots = await runSweep(ann, design(4, 8, 7, 100, [1, 2, 3, 4]));
+    await runSweep(ann, [...design(4, 4, 7, 100, [1064]), ...design(2, 65_535, 65_534, 20, [1, 5])]);
     const tab = await openPage(ann, `/?view=designs&ceiling=50&sweep=${fourSlots}&sweep=${eightSlots}`);
-    const ceiling = () =>
-      tab.document.querySelectorAll("input").find((field) => field.getAttribute("name") === "ceiling");
-    const link = (label) => tab.document.querySelectorAll("a").find((a) => a.textContent === label);
     const follow = async (address) => (await ann(address)).text();
-    ceiling().focus();
-    ceiling().value = "25";
+    fieldIn(tab, "ceiling").focus();
+    fieldIn(tab, "ceiling").value = "25";
 
     async function deleteUntilShown(id, notice) {
       await deleteSweep(ann, id);
       await untilTab(tab, "the page changes", () => tab.navigatedTo || tab.shows(notice));
       assert.equal(tab.navigatedTo, null);
-      assertFocus(tab, ceiling());
-      assert.equal(ceiling().value, "25");
+      assertFocus(tab, fieldIn(tab, "ceiling"));
+      assert.equal(fieldIn(tab, "ceiling").value, "25");
     }
 
     await deleteUntilShown(fourSlots, "A chosen sweep wasn't found");
     assert.deepEqual(cellsIn(tab, [0, 1, 9]), ["4 8 Best"]);
-    assert.match(await follow(link("Download CSV").href), /^nodes.*\r\n4,8,0,7,100,4,4,.*\r\n$/);
-    assert.match(await follow(link("Runs").href), /Runs 1 to 4 of 4/);
-    const applied = ceiling().closest("form").querySelectorAll("input")
+    assert.match(await follow(linkIn(tab, "Download CSV").href), /^nodes.*\r\n4,8,0,7,100,4,4,.*\r\n$/);
+    assert.match(await follow(linkIn(tab, "Runs").href), /Runs 1 to 4 of 4/);
+    const applied = fieldIn(tab, "ceiling").closest("form").querySelectorAll("input")
       .map((field) => [field.getAttribute("name"), field.value ?? field.getAttribute("value")]);
     assert.match(await follow(`/?${new URLSearchParams(applied)}`), /19.29%.*Designs 1 to 1 of 1/s);
     for (const path of ["/runs", "/designs", "/runs.csv", "/designs.csv"]) {
@@ -447,8 +435,8 @@ const tests = {
     }
 
     await deleteUntilShown(eightSlots, "No chosen sweep was found");
-    assert.ok(!tab.shows("Success rate") && !link("Download CSV"));
-    assert.match(await follow(link("All sweeps").href), /Designs 1 to 2 of 2/);
+    assert.ok(!tab.shows("Success rate") && !linkIn(tab, "Download CSV"));
+    assert.match(await follow(linkIn(tab, "All sweeps").href), /Designs 1 to 2 of 2/);
     return tab;
   },
 
