@@ -1,192 +1,17 @@
-// Tests src/web/live.js, as the built server sends it, against that server.
+// Tests the comparison page against the built server. Most of these are about its script,
+// src/web/live.js. The last is about how it rounds tiny rates, which only come from runs that are
+// too long for a simulated server.
 import assert from "node:assert/strict";
-import { spawn } from "node:child_process";
-import { once } from "node:events";
 import { setTimeout as sleep } from "node:timers/promises";
+import {
+  deleteSweep, design, endless, loneNode, runSweep, signUp, startBlocker, startSweep, until,
+  untilFinished,
+} from "./lab.mjs";
+import {
+  assertFocus, assertFocusOnDelete, cellsIn, countsOf, fieldIn, firstIn, linkIn, openPage, untilTab,
+} from "./page.mjs";
 import { Tab } from "./tab.mjs";
-
-const server = spawn(process.env.PROGRAM, { stdio: ["ignore", "pipe", "inherit"], timeout: 120_000 });
-process.on("exit", () => server.kill("SIGKILL"));
-await once(server.stdout, "data");
-
-const post = (body) => ({
-  method: "POST",
-  headers: { "content-type": "application/json" },
-  body: JSON.stringify(body),
-});
-
-// Returns a `fetch` that's signed in as a new designer.
-async function signUp(name) {
-  const reply = await fetch(`${process.env.URL}/join`, post({ name, password: "a long password" }));
-  const cookie = reply.headers.get("set-cookie").split(";")[0];
-  return (path, options = {}) =>
-    fetch(process.env.URL + path, { ...options, headers: { ...options.headers, cookie } });
-}
-
-async function until(what, isTrue) {
-  const deadline = Date.now() + 20_000;
-  while (!(await isTrue())) {
-    assert.ok(Date.now() < deadline, `gave up waiting until ${what}`);
-    await sleep(5);
-  }
-}
-
-// Lets the tab's time pass while it waits.
-const untilTab = (tab, what, isTrue) =>
-  until(what, async () => { await tab.pass(100); return isTrue(); });
-
-// In this run, one node succeeds in each frame.
-const loneNode = (frames) =>
-  ({ nodes: 1, slots_per_frame: 2, backoff_min: 0, backoff_max: 1, frames, seed: 1 });
-
-// This one outlasts any test.
-const endless = { ...loneNode(1_000_000_000), nodes: 8 };
-
-// No two of these have the same seed, so a person can tell their rows apart.
-const withSeeds = (runs, configFor) =>
-  Array.from({ length: runs }, (_, seed) => ({ ...configFor(seed), seed }));
-
-const startSweep = async (ann, configurations) =>
-  (await (await ann("/sweeps", post({ configurations }))).json()).id;
-
-const deleteSweep = (ann, id) => ann(`/sweeps/${id}`, { method: "DELETE" });
-
-const untilFinished = (ann, id, runs) =>
-  until("the runs finish", async () => (await (await ann(`/sweeps/${id}`)).json()).finished === runs);
-
-// Takes some of the eight places for a designer's runs in progress, until it's deleted.
-const startBlocker = (ann, places) => startSweep(ann, withSeeds(places, () => endless));
-
-const countsOf = (frames) => `<td>${frames}<td>0<td>${frames}`;
-
-// Opens the page, and waits for the refresh that a new stream's first event causes.
-async function openPage(ann, path = "/") {
-  const tab = await Tab.open(ann, path);
-  await until("the page has refreshed", () => tab.timers.length > 0);
-  await tab.pass(1000);
-  return tab;
-}
-
-// Runs a sweep, and returns its id.
-async function runSweep(ann, configurations) {
-  const id = await startSweep(ann, configurations);
-  await untilFinished(ann, id, configurations.length);
-  return id;
-}
-
-const design = (nodes, slots_per_frame, backoff_max, frames, seeds) =>
-  seeds.map((seed) => ({ nodes, slots_per_frame, backoff_min: 0, backoff_max, frames, seed }));
-
-// The text of these cells, in each row of the runs or designs.
-const cellsIn = (tab, columns) =>
-  tab.runRows.map((row) => columns.map((at) => row.children[at].textContent.trim()).join(" "));
-
-const firstIn = (element, selector) => element.querySelectorAll(selector)[0];
-
-const fieldIn = (tab, name) =>
-  tab.document.querySelectorAll("input").find((field) => field.getAttribute("name") === name);
-
-const linkIn = (tab, label) =>
-  tab.document.querySelectorAll("a").find((link) => link.textContent === label);
-
-function assertFocus(tab, expected) {
-  const actual = tab.document.activeElement;
-  assert.ok(actual === expected, `the focus is on <${actual.localName}>, and not on ${expected}`);
-}
-
-function assertFocusOnDelete(tab, row, id) {
-  const form = firstIn(tab.sweepRows[row], "form");
-  assert.equal(form.getAttribute("action"), `/forms/sweeps/${id}/delete`);
-  assertFocus(tab, firstIn(form, "button"));
-}
-
-// What a link or a button does, as a person would tell: by its label, and its row's sweep and seed.
-function jobOf(control) {
-  const row = control.closest("tr");
-  const seed = row?.children[5]?.textContent.trim();
-  return [control.textContent, row && firstIn(row, "a").href, seed].join(" ");
-}
-
-// Has runs finish, and sweeps come and go, so that rows move, leave the list and change pages.
-// Returns a map from each of a few addresses to the pages that it showed along the way.
-async function recordPages(ann) {
-  const blocker = await startBlocker(ann, 8);
-  const thinningOut = (runs) => withSeeds(runs, (at) => ({ ...loneNode(50), nodes: 4 - at % 4 }));
-  const kept = await startSweep(ann, thinningOut(4));
-  const addresses = [
-    "/",
-    "/?order=collision_rate&offset=1",
-    `/?order=busy_collision_rate&sweep=${kept}`,
-    "/?view=designs&offset=1",
-    `/?view=designs&ceiling=0&sweep=${kept}`,
-  ];
-  const pages = new Map(addresses.map((address) => [address, []]));
-  const record = async () => {
-    for (const [address, shown] of pages) shown.push(await (await ann(address)).text());
-  };
-
-  await record();
-  const other = await startSweep(ann, thinningOut(3));
-  await record();
-  await deleteSweep(ann, blocker);
-  await untilFinished(ann, kept, 4);
-  await untilFinished(ann, other, 3);
-  await record();
-  await deleteSweep(ann, other);
-  await record();
-  for (let sweep = 0; sweep < 10; sweep++) await runSweep(ann, [loneNode(11)]);
-  await record();
-  for (const runs of [200, 2]) {
-    await runSweep(ann, thinningOut(runs));
-    await record();
-  }
-
-  return pages;
-}
-
-// Picks an item. Every run of the tests makes the same picks.
-let drawn = 1;
-function draw(items) {
-  drawn = drawn * 48_271 % 2_147_483_647;
-  return items[drawn % items.length];
-}
-
-// Perhaps moves the focus, to any part of the page, and scrolls.
-function wander(tab) {
-  const outside = tab.document.querySelectorAll("header, .fields, .views");
-  const part = draw([null, ...outside, ...tab.results.querySelectorAll("nav, table")]);
-  if (part) draw(part.querySelectorAll("a, button, input"))?.focus();
-  for (const table of tab.tables) table.scrollLeft = draw([table.scrollLeft, 0, 40, 300.5, 500]);
-  tab.document.scrollY = draw([0, 70, 900]);
-}
-
-// Refreshes the tab with this page while the designer wanders, and checks that they keep their place.
-async function assertKeepsPlace(tab, html) {
-  const { document, results } = tab;
-  const reply = tab.holdNextReply();
-  wander(tab);
-  tab.streams[0].emit("changed");
-  await tab.pass(0);
-  wander(tab);
-
-  const { activeElement, scrollY } = document;
-  const job = results.contains(activeElement) ? jobOf(activeElement) : null;
-  const scrolled = tab.tables.map((table) => table.scrollLeft);
-  document.maxScrollLeft = draw([500, 500, 100]);
-  reply(html);
-  await until("the page has refreshed", () => tab.timers.length > 0);
-  await tab.pass(1000);
-
-  const sent = html.match(/<section id="results">.*<\/section>/s)[0].replace(/<\/\w+>/g, "");
-  assert.ok(`${results}` === sent, "the new results aren't shown");
-  const same = results.querySelectorAll("a, button").find((control) => jobOf(control) === job);
-  assertFocus(tab, job === null ? activeElement : same ?? document.body);
-  assert.equal(document.scrollY, scrollY);
-  assert.deepEqual(
-    tab.tables.map((table) => table.scrollLeft),
-    tab.tables.map((_, at) => Math.min(scrolled[at] ?? 0, document.maxScrollLeft)),
-  );
-}
+import { assertKeepsPlace, draw, recordPages } from "./wander.mjs";
 
 const tests = {
   async "the page shows each result as it comes in, and is quiet otherwise"(ann) {
@@ -393,19 +218,6 @@ const tests = {
     return tab;
   },
 
-  async "an exact rate of busy slots stays as it is, and the least shows as 0.01%"(ann) {
-    await runSweep(ann, [...design(4, 4, 7, 100, [1064]), ...design(2, 65_535, 65_534, 20_000, [1, 5])]);
-    for (const [ceiling, nodes] of [["28.00", ["2", "4"]], ["0.01", ["2"]]]) {
-      const designs = await Tab.open(ann, `/?view=designs&ceiling=${ceiling}`);
-      assert.deepEqual(cellsIn(designs, [0]), nodes);
-      designs.close();
-    }
-
-    const tab = await openPage(ann);
-    assert.deepEqual(cellsIn(tab, [10]), ["28.00%", "0.00%", "0.01%"]);
-    return tab;
-  },
-
   async "deleting chosen sweeps leaves the page, the others, and a ceiling that's being typed"(ann) {
     const fourSlots = await runSweep(ann, design(4, 4, 7, 100, [1, 2, 3, 4]));
     const eightSlots = await runSweep(ann, design(4, 8, 7, 100, [1, 2, 3, 4]));
@@ -449,6 +261,19 @@ const tests = {
       for (let step = 0; step < 300; step++) await assertKeepsPlace(tab, draw([noRuns, ...pages]));
     }
 
+    return tab;
+  },
+
+  async "an exact rate of busy slots stays as it is, and the least shows as 0.01%"(ann) {
+    await runSweep(ann, [...design(4, 4, 7, 100, [1064]), ...design(2, 65_535, 65_534, 20_000, [1, 5])]);
+    for (const [ceiling, nodes] of [["28.00", ["2", "4"]], ["0.01", ["2"]]]) {
+      const designs = await Tab.open(ann, `/?view=designs&ceiling=${ceiling}`);
+      assert.deepEqual(cellsIn(designs, [0]), nodes);
+      designs.close();
+    }
+
+    const tab = await openPage(ann);
+    assert.deepEqual(cellsIn(tab, [10]), ["28.00%", "0.00%", "0.01%"]);
     return tab;
   },
 };

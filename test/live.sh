@@ -1,5 +1,5 @@
 #!/bin/sh
-# Runs live.mjs, the test of the page's script. Set NODE if Node.js has another name here.
+# Runs live.mjs, the tests of the page and its script. Set NODE if Node.js has another name here.
 node=${NODE:-nodejs}
 if ! command -v "$node" > /dev/null; then
   echo "$node wasn't found, so set NODE to Node.js 18 or later" > "$SKIP_FILE"
