@@ -60,9 +60,14 @@ fn Designer.results(self, id: Str) -> Text {
   @call("GET", "/runs.csv?sweep={id}").utf8_lossy().replace(id, "")
 }
 
-fn config(frames: Int, seed: Int) -> Config {
-  Config { nodes: 5, slots_per_frame: 5, backoff_min: 0, backoff_max: 6, frames, seed }
+// The window starts at 0. A script can't use the helpers in src/configs.tests.
+fn config_of(nodes: Int, slots: Int, backoff_max: Int, frames: Int, seed: Int = 0) -> Config {
+  Config { nodes, slots_per_frame: slots, backoff_min: 0, backoff_max, frames, seed }
 }
+
+fn five_nodes(frames: Int, seed: Int) -> Config { config_of(5, 5, 6, frames, seed) }
+
+fn four_nodes(frames: Int, seed: Int) -> Config { config_of(4, 4, 3, frames, seed) }
 
 // Fails unless the reply has this text, and the quickest of three takes less than a second. The
 // other scripts share the machine, so one may be held up.
@@ -78,7 +83,7 @@ fn Designer.check_is_quick(self, path: Url, expected: Str) {
 
 // Each of 100,000 numbers has a design of its own, in a jumbled order.
 fn numbered(number: Int) -> Config {
-  Config { ..config(10, number % 10_000), backoff_max: number * 7919 % 100_000 }
+  config_of(5, 5, number * 7919 % 100_000, frames: 10, seed: number % 10_000)
 }
 
 fn Designer.run_numbered(self, from: Int) {
@@ -116,11 +121,6 @@ fn compare_the_most_designs(designer: Designer) {
   designer.check_is_quick("/?view=designs&ceiling=100", "Designs 1 to 200 of 100000")
 }
 
-// Four nodes in four slots.
-fn four_nodes(frames: Int, seed: Int) -> Config {
-  Config { nodes: 4, slots_per_frame: 4, backoff_min: 0, backoff_max: 3, frames, seed }
-}
-
 fn Designer.start_long_runs(self, runs: Int) -> Text {
   @submit(List.filled_by(runs, at => four_nodes(1_000_000_000, at + 1)))
 }
@@ -148,31 +148,10 @@ fn run_in_a_crowd(ann: Designer, crowd: [Designer]) {
 
 // A step of the first takes far less time than one of the others.
 const shapes: List<Config> = [
-  Config {
-    nodes: 20,
-    slots_per_frame: 1024,
-    backoff_min: 0,
-    backoff_max: 1023,
-    frames: 9_000_000,
-    seed: 0,
-  },
-  four_nodes(1_000_000_000, 0),
-  Config {
-    nodes: 1,
-    slots_per_frame: 1,
-    backoff_min: 0,
-    backoff_max: 0,
-    frames: 1_000_000_000,
-    seed: 0,
-  },
-  Config {
-    nodes: 65_535,
-    slots_per_frame: 1,
-    backoff_min: 0,
-    backoff_max: 1,
-    frames: 150_000,
-    seed: 0,
-  },
+  config_of(20, 1024, 1023, frames: 9_000_000),
+  config_of(4, 4, 3, frames: 1_000_000_000),
+  config_of(1, 1, 0, frames: 1_000_000_000),
+  config_of(65_535, 1, 1, frames: 150_000),
 ]
 
 // How long Ann's run takes while each colleague has eight long runs of this shape.
@@ -201,14 +180,9 @@ fn share_time_with_any_shape(ann: Designer, colleagues: [Designer]) {
   panic("Ann's time depends on what her colleagues simulate")
 }
 
-fn main() {
-  url = settings.url("URL") else panic("URL isn't set")
-  api = web.Client { site: web.site(url) }
-  var server = start()
-  (ann, bo) = (sign_up(api, "ann"), sign_up(api, "bo"))
-
-  // The largest sweep gives the same counts whether or not the server is killed during it.
-  largest = List.filled_by(10_000, seed => config(5000, seed))
+// The largest sweep gives the same counts whether or not the server is killed during it.
+fn survive_a_kill(edit server: exec.Child, ann: Designer, bo: Designer) {
+  largest = List.filled_by(10_000, seed => five_nodes(5000, seed))
   interrupted = ann.submit(largest)
   while ann.sweep(interrupted).finished == 0 { _ = tasks.sleep(5ms) }
   _ = exec.stop(server, :kill, 0s)
@@ -218,20 +192,39 @@ fn main() {
   bo.await_sweep(undisturbed, 2m)
   if ann.results(interrupted).lines().size != 10_001 { panic("the CSV file lacks rows") }
   if ann.results(interrupted) != bo.results(undisturbed) { panic("the counts differ") }
+}
 
-  // Ann and two others fill every worker with the longest runs. Bo's run ends before any of theirs.
-  busy = [copy ann, sign_up(api, "cy"), sign_up(api, "di")]
-  longest = List.filled_by(1000, seed => config(1_000_000_000, seed))
-  endless = busy.map(designer => designer.submit(longest))
+fn Designer.start_the_longest_runs(self) -> Text {
+  @submit(List.filled_by(1000, seed => five_nodes(1_000_000_000, seed)))
+}
+
+// Each busy designer has one of the `long` sweeps, and they fill every worker. Bo's run ends before
+// any of theirs.
+fn run_beside_long_sweeps(bo: Designer, busy: [Designer], long: [Text]) {
   _ = tasks.sleep(500ms)
-  bo.await_sweep(bo.submit([config(2_000_000, 1)]), 10s)
+  bo.await_sweep(bo.submit([five_nodes(2_000_000, 1)]), 10s)
   for at, designer in busy {
-    if designer.sweep(endless[at]).finished > 0 { panic("Bo waited for a colleague's run") }
+    if designer.sweep(long[at]).finished > 0 { panic("Bo waited for a colleague's run") }
   }
+}
 
-  // Deleting a sweep stops its runs, which would otherwise hold up Ann's next one.
-  for at, designer in busy { _ = designer.call("DELETE", "/sweeps/{endless[at]}") }
-  ann.await_sweep(ann.submit([config(100, 1)]), 10s)
+// Deleting those sweeps stops their runs, which would otherwise hold up a designer's next one.
+fn stop_runs_by_deleting(busy: [Designer], long: [Text]) {
+  for at, designer in busy { _ = designer.call("DELETE", "/sweeps/{long[at]}") }
+  busy[0].await_sweep(busy[0].submit([five_nodes(100, 1)]), 10s)
+}
+
+fn main() {
+  url = settings.url("URL") else panic("URL isn't set")
+  api = web.Client { site: web.site(url) }
+  var server = start()
+  (ann, bo) = (sign_up(api, "ann"), sign_up(api, "bo"))
+  survive_a_kill(edit server, ann, bo)
+
+  busy = [copy ann, sign_up(api, "cy"), sign_up(api, "di")]
+  long = busy.map(designer => designer.start_the_longest_runs())
+  run_beside_long_sweeps(bo, busy, long)
+  stop_runs_by_deleting(busy, long)
 
   crowd = List.filled_by(63, number => sign_up(api, "colleague{number}"))
   share_time_with_any_shape(ann, crowd[..3])
