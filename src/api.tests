@@ -1,6 +1,6 @@
 import tasks
 import server/scenarios { OpenStream, becomes_true, checkpoint, set_disk_fault, stored_rows, wait }
-import ./configs { fixed_config, small_config, small_configs }
+import ./configs { extreme_seeds, fixed_config, small_config, small_configs }
 import ./main
 import ./scenes { finished_runs, run_sweep, sign_up, start_sweep }
 
@@ -72,6 +72,16 @@ test "the CSV file has a row for each run that's chosen, with empty cells for wh
       == header
         + "{done},1,2,4,1000,1000,10,-5,0,0,40,0,\r\n"
         + "{done},0,5,8,0,7,100,1,282,99,419,0.12375,0.25984251968503935\r\n"
+  })
+}
+
+test "a sweep counts once however often it's named, until the address is too long" {
+  (path, total) = each(("/runs", 2), ("/designs", 1))
+  scenarios.run(main.main, () => {
+    dee = sign_up("dee")
+    named = "sweep={run_sweep(dee, extreme_seeds())}&"
+    expect dee.get("{path}?{named.repeat(800)}").int_at("total") == total
+    expect dee.get("{path}?{named.repeat(900)}").status() == 414
   })
 }
 

@@ -30,6 +30,9 @@ pub fn eight_designs() -> List<Config> {
   [4, 8].flat_map(slots => [0, 3, 4, 7].flat_map(high => design(4, slots, (0, high), [1, 2, 3, 4])))
 }
 
+// One design, with the lowest seed and the highest.
+pub fn extreme_seeds() -> List<Config> { design(4, 4, (0, 3), [Int.min_value(), Int.max_value()]) }
+
 pub fn small_config(seed: Int, frames: Int = 100) -> Config {
   config_of(5, 8, (0, 7), frames, seed)
 }

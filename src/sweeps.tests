@@ -1,5 +1,5 @@
 import server/scenarios { Reply, TestClient, becomes_true, kill, start, stored_rows, wait }
-import ./configs { design, eight_designs }
+import ./configs { design, eight_designs, extreme_seeds }
 import ./main
 import ./scenes { finished_runs, run_sweep, sign_up, start_sweep }
 import ./slow_server { max_jobs }
@@ -120,6 +120,19 @@ test "a colleague's run isn't reused, since that would show what they have run" 
     (ann, bo) = (sign_up("ann"), sign_up("bo"))
     _ = run_sweep(ann, usual([1, 2]))
     expect progress(scenes.submit(bo, usual([1, 2]))) == (2, 0, 0)
+  })
+}
+
+test "someone who takes the name of a designer who left gets none of their runs" {
+  scenarios.run(main.main, () => {
+    dee = sign_up("dee")
+    id = run_sweep(dee, extreme_seeds())
+    expect dee.delete("/me").status() == 204
+
+    newcomer = sign_up("dee")
+    expect newcomer.get("/runs").int_at("total") == 0
+    expect newcomer.get("/sweeps/{id}").status() == 404
+    expect progress(scenes.submit(newcomer, extreme_seeds())) == (2, 0, 0)
   })
 }
 

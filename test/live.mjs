@@ -264,11 +264,12 @@ const tests = {
     return tab;
   },
 
-  async "an exact rate of busy slots stays as it is, and the least shows as 0.01%"(ann) {
+  async "an exact rate of busy slots stays as it is, and no tiny rate shows as zero"(ann) {
     await runSweep(ann, [...design(4, 4, 7, 100, [1064]), ...design(2, 65_535, 65_534, 20_000, [1, 5])]);
     for (const [ceiling, nodes] of [["28.00", ["2", "4"]], ["0.01", ["2"]]]) {
       const designs = await Tab.open(ann, `/?view=designs&ceiling=${ceiling}`);
       assert.deepEqual(cellsIn(designs, [0]), nodes);
+      assert.equal(cellsIn(designs, [5, 6, 7, 8, 9])[0], "&lt;0.01% ±&lt;0.01% &lt;0.01% 0.01% Best");
       designs.close();
     }
 

@@ -1,6 +1,6 @@
 // Setting a ceiling on the page.
 import server/scenarios { Reply }
-import ../configs { config_of, design, eight_designs }
+import ../configs { config_of, design, eight_designs, extreme_seeds }
 import ../main
 import ../scenes { run_sweep, sign_up }
 import ./reading { column_in, link_in, table_in, with_ceiling }
@@ -94,6 +94,17 @@ test "a bad ceiling comes back as it was typed, and can be mended" {
       expect refused.body.contains("name=\"ceiling\" value=\"{shown}\"")
       expect ann.get(with_ceiling(refused, "30")).contains("Designs 1 to 2 of 2")
     }
+  })
+}
+
+test "the runs view has no ceiling, so it passes a bad one on to the designs view" {
+  scenarios.run(main.main, () => {
+    dee = sign_up("dee")
+    _ = run_sweep(dee, extreme_seeds())
+    page = dee.get("/?ceiling=x")
+    expect page.status() == 200 and table_in(page, "Runs").size == 2
+    expect link_in(page, "Designs") == "/?view=designs&ceiling=x"
+    expect dee.get(link_in(page, "Designs")).status() == 400
   })
 }
 

@@ -1,10 +1,10 @@
 // The page's forms that run and delete a sweep, and how any form is refused.
 import server/scenarios { Reply, anonymous, set_disk_fault, wait }
-import ../configs { eight_designs, small_config }
+import ../configs { design, eight_designs, extreme_seeds, small_config }
 import ../main
 import ../scenes { run_sweep, sign_up }
 import ../slow_server
-import ./reading { action_in, link_in, with_ceiling }
+import ./reading { action_in, column_in, link_in, with_ceiling }
 
 with scenarios
 
@@ -133,5 +133,25 @@ test "running or deleting a sweep returns to the designs, for all sweeps, with t
 
     runs = ann.get(link_in(after_delete, "Runs"))
     expect ann.post(action_in(runs, "delete"), "", :form).header("location") == "/"
+  })
+}
+
+test "the page's own Delete button returns to all sweeps, and not to the others that were chosen" {
+  scenarios.run(main.main, () => {
+    dee = sign_up("dee")
+    kept = run_sweep(dee, extreme_seeds())
+    doomed = run_sweep(dee, design(2, 65_535, (0, 65_534), [1, 5], frames: 20))
+    _ = run_sweep(dee, design(3, 4, (0, 3), [1]))
+
+    chosen = dee.get("/?view=designs&ceiling=50&sweep={kept}&sweep={doomed}")
+    action = "/forms/sweeps/{doomed}/delete?view=designs&ceiling=50"
+    expect chosen.contains("action=\"{action}\"")
+    address = dee.post(action, "", :form).header("location")
+    expect address == "/?view=designs&ceiling=50"
+
+    page = dee.get(address)
+    expect column_in(page, "Designs", "Nodes") == "3, 4"
+    expect column_in(page, "Designs", "Success rate") == "41.50%, 38.50%"
+    expect column_in(page, "Designs", "Verdict") == "Too few seeds, Best"
   })
 }

@@ -1,6 +1,8 @@
 // The page's view of runs.
 import server/scenarios { set_disk_fault }
-import ../configs { config_of, design, fixed_config, small_config, small_configs, three_to_order }
+import ../configs {
+  config_of, design, extreme_seeds, fixed_config, small_config, small_configs, three_to_order,
+}
 import ../main
 import ../scenes { run_sweep, sign_up, start_sweep }
 import ../slow_server
@@ -68,6 +70,24 @@ test "a run's rate of busy slots is rounded up too" {
   })
 }
 
+test "the page and the file give every digit of the lowest and highest seeds" {
+  scenarios.run(main.main, () => {
+    dee = sign_up("dee")
+    _ = run_sweep(dee, extreme_seeds())
+
+    file = dee.get("/runs.csv")
+    expect file.contains(",-9223372036854775808,169,104,127,")
+    expect file.contains(",9223372036854775807,139,120,141,")
+
+    page = dee.get("/")
+    expect column_in(page, "Runs", "Seed") == "-9223372036854775808, 9223372036854775807"
+    expect column_in(page, "Runs", "Of busy slots") == "38.10%, 46.34%"
+    expect table_in(dee.get("/?view=designs"), "Designs")
+        .map(row => "{row["Success rate"]} {row["Margin"]} {row["Of busy slots"]} {row["Verdict"]}")
+      == ["38.50% ±47.65% 42.11% Best"]
+  })
+}
+
 test "each link that orders the runs does what its label says" {
   scenarios.run(main.main, () => {
     ann = sign_up("ann")
@@ -92,6 +112,22 @@ test "a long comparison comes in pages" {
     expect first.contains("Runs 1 to 200 of 201") and first.contains("offset=200'>Next")
     expect last.contains("Runs 201 to 201 of 201") and last.contains("Previous")
     expect not first.contains("Previous") and not last.contains("Next")
+  })
+}
+
+test "in either view, a page past the end is empty, and leads back to the first" {
+  (title, address, first) = each(
+    ("Runs", "/?offset=500", "/?order=newest"),
+    ("Designs", "/?view=designs&ceiling=100&offset=500", "/?view=designs&ceiling=100"),
+  )
+
+  scenarios.run(main.main, () => {
+    dee = sign_up("dee")
+    _ = run_sweep(dee, extreme_seeds())
+    page = dee.get(address)
+    expect page.status() == 200 and table_in(page, title).is_empty()
+    expect not page.contains("Next") and not page.contains("Every design is above the ceiling")
+    expect link_in(page, "Previous") == first
   })
 }
 
