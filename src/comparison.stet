@@ -3,7 +3,7 @@ import csv
 import json { Json }
 import server/http
 import ./access { Viewer }
-import ./channel { Counts }
+import ./rates { Rates }
 import ./state { Run, State }
 import ./sweeps
 
@@ -81,6 +81,7 @@ fn selected_ids(state: State, viewer: Viewer, named: [Text]) -> List<Text> {
 
 fn line_for(sweep: Str, position: Int, run: Run) -> Line {
   Run { config, counts } = run
+  rates = counts.map(found => Rates(found.successes, found.collisions, found.idle))
   Line {
     sweep,
     position,
@@ -93,22 +94,7 @@ fn line_for(sweep: Str, position: Int, run: Run) -> Line {
     successes: counts?.successes,
     collisions: counts?.collisions,
     idle: counts?.idle,
-    collision_rate: if counts is some(found) { collision_rate(found) } else { none },
-    busy_collision_rate: if counts is some(found) { busy_collision_rate(found) } else { none },
+    collision_rate: rates?.collision_rate,
+    busy_collision_rate: rates?.busy_collision_rate,
   }
 }
-
-fn collision_rate(counts: Counts) -> F64? { share(counts.collisions, counts.total()) }
-
-// This is none if nobody sent anything.
-fn busy_collision_rate(counts: Counts) -> F64? {
-  share(counts.collisions, counts.successes + counts.collisions)
-}
-
-pub fn share(part: Int, whole: Int) -> F64? {
-  if whole == 0 { none } else { F64(part) / F64(whole) }
-}
-
-expect collision_rate(Counts { successes: 3, collisions: 1, idle: 4 }) == 0.125
-expect busy_collision_rate(Counts { successes: 3, collisions: 1, idle: 4 }) == 0.25
-expect busy_collision_rate(Counts { idle: 4 }) is none

@@ -3,7 +3,6 @@ part proofs/designs
 
 import csv
 import json { Json }
-import ./comparison { share }
 import ./state { Run }
 import ./tally { Tally }
 
@@ -96,7 +95,7 @@ pub fn compare(runs: [Run], ceiling: Ceiling? = none) -> List<Line> {
 
 // Both numbers are rounded to the nearest float, so 3 of 10 slots is exactly at a ceiling of 0.3.
 fn is_within(found: Tally, ceiling: Ceiling?) -> Bool {
-  (some(rate), some(highest)) = (busy_collision_rate(found), ceiling) else return true
+  (some(rate), some(highest)) = (found.rates().busy_collision_rate, ceiling) else return true
   rate <= highest
 }
 
@@ -159,6 +158,7 @@ fn lead(a: Tally, b: Tally) -> i128 {
 
 fn line_for(found: Tally, verdict: Verdict?) -> Line {
   has_counts = found.finished_seeds() > 0
+  rates = found.rates()
   Line {
     nodes: found.design.nodes,
     slots_per_frame: found.design.slots_per_frame,
@@ -170,14 +170,10 @@ fn line_for(found: Tally, verdict: Verdict?) -> Line {
     successes: if has_counts { found.successes.sum } else { none },
     collisions: if has_counts { found.collisions } else { none },
     idle: if has_counts { found.idle } else { none },
-    collision_rate: share(found.collisions, found.slots()),
-    busy_collision_rate: busy_collision_rate(found),
-    success_rate: share(found.successes.sum, found.slots()),
+    collision_rate: rates.collision_rate,
+    busy_collision_rate: rates.busy_collision_rate,
+    success_rate: rates.success_rate,
     margin: found.margin(),
     verdict,
   }
-}
-
-fn busy_collision_rate(found: Tally) -> F64? {
-  share(found.collisions, found.successes.sum + found.collisions)
 }

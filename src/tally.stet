@@ -2,6 +2,7 @@
 import ./channel { Counts }
 import ./confidence { Sample }
 import ./configuration { Backoff, Config, Frames, Nodes, Slots }
+import ./rates { Rates }
 import ./state { Run }
 
 // Designs are ordered by these fields, from the first to the last.
@@ -59,6 +60,8 @@ fn Tally.add_finished_seed(edit self, counts: Counts) {
 pub fn Tally.finished_seeds(self) -> Size { @successes.size }
 
 pub fn Tally.slots(self) -> Int { @finished_seeds() * @design.slots_per_run() }
+
+pub fn Tally.rates(self) -> Rates { Rates(@successes.sum, @collisions, @idle) }
 
 // The margin of the success rate, if there are enough finished seeds for one.
 pub fn Tally.margin(self) -> F64? { (try @successes.margin()) / F64(@design.slots_per_run()) }

@@ -183,7 +183,7 @@ table verdict_label(verdict: Verdict?) -> Str {
 }
 
 fn design_row(line: designs.Line) -> Html {
-  margin: Text = line.margin.map(share => "±{percent(share)}") else "–"
+  margin: Text = line.margin.map(rate => "±{percent(rate)}") else "–"
   outcome: Html = if line.finished_seeds > 0 {
     """
       <td>{rate_bar(line.success_rate, percent)}<td>{margin}<td>{rate_bar(line.collision_rate, percent)}
@@ -200,23 +200,23 @@ fn design_row(line: designs.Line) -> Html {
     """
 }
 
-fn rate_bar(rate: F64?, show: fn(F64) -> Text) -> Html {
-  share = rate else return "Nothing sent"
-  "{show(share)}<meter value='{share.to_fixed(4)}'></meter>"
+fn rate_bar(found: F64?, show: fn(F64) -> Text) -> Html {
+  rate = found else return "Nothing sent"
+  "{show(rate)}<meter value='{rate.to_fixed(4)}'></meter>"
 }
 
 // A run that had any collision never shows as 0%.
-fn percent(share: F64) -> Text {
-  if 0.0 < share < 0.0001 { "<0.01%" } else { "{(share * 100.0).to_fixed(2)}%" }
+fn percent(rate: F64) -> Text {
+  if 0.0 < rate < 0.0001 { "<0.01%" } else { "{(rate * 100.0).to_fixed(2)}%" }
 }
 
 expect percent(0.0) == "0.00%" and percent(0.000001) == "<0.01%" and percent(0.25) == "25.00%"
 
 // This is the lowest ceiling, to two decimals, that keeps a design with this rate. It compares as
 // the ceiling does, since `ceil` would raise an exact rate whose product comes out a little high.
-fn percent_rounded_up(share: F64) -> Text {
-  nearest = (share * 10_000.0).round()
-  hundredths = if share <= nearest / 10_000.0 { nearest } else { nearest + 1.0 }
+fn percent_rounded_up(rate: F64) -> Text {
+  nearest = (rate * 10_000.0).round()
+  hundredths = if rate <= nearest / 10_000.0 { nearest } else { nearest + 1.0 }
   "{(hundredths / 100.0).to_fixed(2)}%"
 }
 

@@ -1,5 +1,8 @@
+import ../rates { Rates }
+
 fn shown_for(collisions: Int, busy: Int) -> Text {
-  percent_rounded_up(comparison.share(collisions, busy) else panic("some slots are busy"))
+  rate = Rates(successes: busy - collisions, collisions: collisions, idle: 0).busy_collision_rate
+  percent_rounded_up(rate else panic("some slots are busy"))
 }
 
 test "each exact rate stays as it is, and one collision more shows as the next" {
