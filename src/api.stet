@@ -5,9 +5,10 @@ import server/http { Accepted, Reply, Request, Response, SignedIn }
 import server/sheets
 import server/updates
 import server/verbs { Verbs }
-import ./access { Viewer }
+import ./access
 import ./comparison { Line, Selection }
 import ./designs { Ceiling }
+import ./paging
 import ./state { database, State, Sweep }
 import ./sweeps
 
@@ -82,7 +83,7 @@ fn list_runs(
 ) -> RunsResponse {
   database.read(request, state => {
     lines = comparison.compare(state, access.viewer_for(caller), selection)
-    RunsResponse { total: lines.size, runs: comparison.page_of(lines, wanted.offset, wanted.limit) }
+    RunsResponse { total: lines.size, runs: paging.page_of(lines, wanted.offset, wanted.limit) }
   })
 }
 
@@ -106,10 +107,6 @@ fn csv_file<T: csv.Csv>(name: Str, lines: [T]) -> Response {
 data DesignsWanted { sweep: List<Text> = [], max_busy_collision_rate: Ceiling? }
 DesignsWanted is http.Query { null_is_none = false }  // An empty ceiling is refused.
 
-fn DesignsWanted.lines(self, state: State, viewer: Viewer) -> List<designs.Line> {
-  designs.compare(comparison.chosen_runs(state, viewer, @sweep), @max_busy_collision_rate)
-}
-
 data DesignsResponse is Json { total: Int, designs: List<designs.Line> }
 
 fn list_designs(
@@ -119,17 +116,17 @@ fn list_designs(
   page: PageWanted,
 ) -> DesignsResponse {
   database.read(request, state => {
-    lines = wanted.lines(state, access.viewer_for(caller))
-    DesignsResponse {
-      total: lines.size,
-      designs: comparison.page_of(lines, page.offset, page.limit),
-    }
+    viewer = access.viewer_for(caller)
+    lines = designs.list(state, viewer, wanted.sweep, wanted.max_busy_collision_rate)
+    DesignsResponse { total: lines.size, designs: paging.page_of(lines, page.offset, page.limit) }
   })
 }
 
 fn download_designs(caller: SignedIn<Text>, request: Request, wanted: DesignsWanted) -> Response {
   database.read(request, state => {
-    csv_file("designs.csv", wanted.lines(state, access.viewer_for(caller)))
+    viewer = access.viewer_for(caller)
+    lines = designs.list(state, viewer, wanted.sweep, wanted.max_busy_collision_rate)
+    csv_file("designs.csv", lines)
   })
 }
 

@@ -3,9 +3,9 @@ import csv
 import json { Json }
 import server/http
 import ./access { Viewer }
+import ./chosen
 import ./rates { Rates }
 import ./state { Run, State }
-import ./sweeps
 
 pub type Order = newest | collision_rate | busy_collision_rate
 
@@ -36,13 +36,7 @@ pub Line is csv.Csv
 // are in `:newest`, which has the latest sweep first and each sweep's runs in the order they were
 // given.
 pub fn compare(state: State, viewer: Viewer, selection: Selection) -> List<Line> {
-  var lines = List<Line>()
-  for id in reverse selected_ids(state, viewer, selection.sweep) {
-    for row in state.runs.all().under((viewer.designer(), id)) {
-      lines.push(line_for(id, row.key().2, viewer.open(row.value())))
-    }
-  }
-
+  var lines = chosen.map_runs(state, viewer, selection.sweep, line_for)
   match selection.order {
     :newest => {}
     :collision_rate => lines.sort_by(line => line.collision_rate else F64.infinity())
@@ -50,33 +44,6 @@ pub fn compare(state: State, viewer: Viewer, selection: Selection) -> List<Line>
   }
 
   lines
-}
-
-// The runs of the sweeps that are named, or of all the viewer's sweeps if none is.
-pub fn chosen_runs(state: State, viewer: Viewer, named: [Text]) -> List<Run> {
-  var runs = List<Run>()
-  for id in selected_ids(state, viewer, named) {
-    for row in state.runs.all().under((viewer.designer(), id)) {
-      runs.push(viewer.open(row.value()))
-    }
-  }
-
-  runs
-}
-
-// A page that starts past the end is empty.
-pub fn page_of<T: Copy>(lines: [T], offset: Size, limit: Size) -> List<T> {
-  copy lines[min(offset, lines.size)..].first_items(limit)
-}
-
-// The oldest comes first. This fails with 404 if the viewer doesn't have one that's named.
-fn selected_ids(state: State, viewer: Viewer, named: [Text]) -> List<Text> {
-  if named.is_empty() {
-    return state.sweeps.all().under(viewer.designer()).map(row => copy row.key().1)
-  }
-
-  for id in named { _ = sweeps.find(state, viewer, id) }
-  Set.of(named).keys().sorted()
 }
 
 fn line_for(sweep: Str, position: Int, run: Run) -> Line {

@@ -3,7 +3,9 @@ part proofs/designs
 
 import csv
 import json { Json }
-import ./state { Run }
+import ./access { Viewer }
+import ./chosen
+import ./state { Run, State }
 import ./tally { Tally }
 
 pub type Verdict = best | close | behind
@@ -53,6 +55,11 @@ spec fn beats(a: Line, b: Line) -> Bool {
 
 // The highest busy collision rate that a designer will accept.
 pub type Ceiling = F64 where 0.0 <= it <= 1.0, "must be a number from 0 to 1"
+
+// The designs of the sweeps that are named, or of all the viewer's sweeps if none is.
+pub fn list(state: State, viewer: Viewer, named: [Text], ceiling: Ceiling?) -> List<Line> {
+  compare(chosen.map_runs(state, viewer, named, (_, _, run) => run), ceiling)
+}
 
 // A design that's above the ceiling is left out, and is nobody's rival.
 pub fn compare(runs: [Run], ceiling: Ceiling? = none) -> List<Line> {

@@ -7,6 +7,7 @@ import time
 import ../access { Viewer }
 import ../comparison { Line, Order }
 import ../designs { Ceiling, Verdict }
+import ../paging
 import ../state { State, Sweep }
 import ../sweeps
 import ./view { View }
@@ -41,10 +42,8 @@ pub fn render(state: State, viewer: Viewer, asked: View, ceiling: Ceiling?, offs
 
   compared = match view.kind {
     :runs => run_table(comparison.compare(state, viewer, view.selection()), view, offset)
-    :designs => {
-      lines = designs.compare(comparison.chosen_runs(state, viewer, view.sweep), ceiling)
-      design_table(lines, view, ceiling, offset)
-    }
+    :designs =>
+      design_table(designs.list(state, viewer, view.sweep, ceiling), view, ceiling, offset)
   }
 
   """
@@ -73,7 +72,7 @@ fn run_table(lines: [Line], view: View, offset: Size) -> Html {
     <div class="scroll" id="runs"><table>
       <tr><th>Sweep<th>Nodes<th>Slots per frame<th>Backoff<th>Frames<th>Seed<th>Successes
         <th>Collisions<th>Idle<th>Collision rate, of all slots<th>Of busy slots</tr>
-      {comparison.page_of(lines, offset, rows_per_page).map(line => run_row(line, view))}
+      {paging.page_of(lines, offset, rows_per_page).map(line => run_row(line, view))}
     </table></div>
     {pager(lines.size, view, offset)}
     """
@@ -92,7 +91,7 @@ fn design_table(lines: [designs.Line], view: View, ceiling: Ceiling?, offset: Si
     <div class="scroll" id="designs"><table>
       <tr><th>Nodes<th>Slots per frame<th>Backoff<th>Frames<th>Finished seeds<th>Success rate
         <th>Margin<th>Collision rate, of all slots<th>Of busy slots<th>Verdict</tr>
-      {comparison.page_of(lines, offset, rows_per_page).map(line => design_row(line))}
+      {paging.page_of(lines, offset, rows_per_page).map(line => design_row(line))}
     </table></div>
     {pager(lines.size, view, offset)}
     """
