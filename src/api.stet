@@ -6,9 +6,9 @@ import server/sheets
 import server/updates
 import server/verbs { Verbs }
 import ./access
-import ./comparison { Line, Selection }
-import ./designs { Ceiling }
+import ./designs { Ceiling, DesignLine }
 import ./paging
+import ./runs { RunLine, Selection }
 import ./state { database, State, Sweep }
 import ./sweeps
 
@@ -73,7 +73,7 @@ fn delete_sweep(caller: SignedIn<Text>, request: Request, id: Str) -> Response {
 }
 
 data PageWanted is http.Query { offset: Size = 0, limit: PageSize = 100 }
-data RunsResponse is Json { total: Int, runs: List<Line> }
+data RunsResponse is Json { total: Int, runs: List<RunLine> }
 
 fn list_runs(
   caller: SignedIn<Text>,
@@ -82,14 +82,14 @@ fn list_runs(
   wanted: PageWanted,
 ) -> RunsResponse {
   database.read(request, state => {
-    lines = comparison.compare(state, access.viewer_for(caller), selection)
+    lines = runs.list(state, access.viewer_for(caller), selection)
     RunsResponse { total: lines.size, runs: paging.page_of(lines, wanted.offset, wanted.limit) }
   })
 }
 
 fn download_runs(caller: SignedIn<Text>, request: Request, selection: Selection) -> Response {
   database.read(request, state => {
-    csv_file("runs.csv", comparison.compare(state, access.viewer_for(caller), selection))
+    csv_file("runs.csv", runs.list(state, access.viewer_for(caller), selection))
   })
 }
 
@@ -107,7 +107,7 @@ fn csv_file<T: csv.Csv>(name: Str, lines: [T]) -> Response {
 data DesignsWanted { sweep: List<Text> = [], max_busy_collision_rate: Ceiling? }
 DesignsWanted is http.Query { null_is_none = false }  // An empty ceiling is refused.
 
-data DesignsResponse is Json { total: Int, designs: List<designs.Line> }
+data DesignsResponse is Json { total: Int, designs: List<DesignLine> }
 
 fn list_designs(
   caller: SignedIn<Text>,

@@ -4,7 +4,7 @@ import random
 import ./channel { Counts }
 import ./configs { config_of, simulated }
 import ./configuration { Config }
-import ./designs { Line, Verdict }
+import ./designs { DesignLine, Verdict }
 import ./state { Run }
 
 const seed_count = 5
@@ -15,7 +15,7 @@ fn ratio(part: Int, whole: Int) -> F64? {
 }
 
 // The line for this configuration's design, with no verdict yet.
-fn model_line(config: Config, runs: [Run]) -> Line {
+fn model_line(config: Config, runs: [Run]) -> DesignLine {
   var seeds = 0, finished = List<Counts>()
   for seed in 0..seed_count {
     repeats = runs.filter(run => run.config == Config { ..config, seed })
@@ -30,7 +30,7 @@ fn model_line(config: Config, runs: [Run]) -> Line {
   rates = finished.map(counts => F64(counts.successes) / F64(counts.total()))
   mean = rates.sum() / F64(n)
   deviation = (rates.sum(rate => (rate - mean).powi(2)) / F64(n - 1)).sqrt()
-  Line {
+  DesignLine {
     nodes: config.nodes,
     slots_per_frame: config.slots_per_frame,
     backoff_min: config.backoff_min,
@@ -49,7 +49,7 @@ fn model_line(config: Config, runs: [Run]) -> Line {
   }
 }
 
-fn model_verdict(line: Line, lines: [Line]) -> Verdict? {
+fn model_verdict(line: DesignLine, lines: [DesignLine]) -> Verdict? {
   (rate, margin) = (try line.success_rate, try line.margin)
   rivals = lines
     .filter(other => other.nodes == line.nodes)
@@ -59,13 +59,13 @@ fn model_verdict(line: Line, lines: [Line]) -> Verdict? {
   if best.any(rival => rate + margin >= rival.0 - rival.1) { :close } else { :behind }
 }
 
-fn model(runs: [Run], ceiling: F64?) -> List<Line> {
+fn model(runs: [Run], ceiling: F64?) -> List<DesignLine> {
   configs = Set.of(runs.map(run => Config { ..run.config, seed: 0 })).keys()
   lines = configs
     .map(config => model_line(config, runs))
     .filter(line => (line.busy_collision_rate else 0.0) <= (ceiling else 1.0))
   lines
-    .map(line => Line { ..line, verdict: model_verdict(line, lines) })
+    .map(line => DesignLine { ..line, verdict: model_verdict(line, lines) })
     .sorted_by(
       line => (
         line.nodes,
@@ -97,7 +97,7 @@ test "designs agree with the model" (seed: Int) {
       (designs.compare(runs, ceiling), model(runs, ceiling.map(rate => F64(rate))))
     expect found.size == expected.size
     for at, line in found {
-      expect line == Line { ..expected[at], margin: line.margin }
+      expect line == DesignLine { ..expected[at], margin: line.margin }
       match (line.margin, expected[at].margin) {
         (some(margin), some(wanted)) => expect (margin - wanted).abs() <= wanted * 1e-6 + 1e-15
         else => expect line.margin == expected[at].margin

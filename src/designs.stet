@@ -12,7 +12,7 @@ pub type Verdict = best | close | behind
 
 // One design. It has no counts or rates until a seed has finished, and no margin or verdict until
 // two have.
-pub data Line {
+pub data DesignLine {
   nodes: Int,
   slots_per_frame: Int,
   backoff_min: Int,
@@ -30,10 +30,10 @@ pub data Line {
   verdict: Verdict?,
 }
 
-pub Line is Json { writes_null = true }
-pub Line is csv.Csv
+pub DesignLine is Json { writes_null = true }
+pub DesignLine is csv.Csv
 
-spec fn counts_add_up(line: Line) -> Bool {
+spec fn counts_add_up(line: DesignLine) -> Bool {
   if (line.successes, line.collisions, line.idle)
       is (some(successes), some(collisions), some(idle)) {
     successes + collisions + idle == slots_in(line)
@@ -42,14 +42,16 @@ spec fn counts_add_up(line: Line) -> Bool {
   }
 }
 
-spec fn slots_in(line: Line) -> Int { line.finished_seeds * line.frames * line.slots_per_frame }
+spec fn slots_in(line: DesignLine) -> Int {
+  line.finished_seeds * line.frames * line.slots_per_frame
+}
 
-spec fn is_rival(other: Line, line: Line) -> Bool {
+spec fn is_rival(other: DesignLine, line: DesignLine) -> Bool {
   other.nodes == line.nodes and other.margin is not none
 }
 
 // Whether a's successes are a greater share of its slots than b's are.
-spec fn beats(a: Line, b: Line) -> Bool {
+spec fn beats(a: DesignLine, b: DesignLine) -> Bool {
   (a.successes else 0) * slots_in(b) > (b.successes else 0) * slots_in(a)
 }
 
@@ -57,12 +59,12 @@ spec fn beats(a: Line, b: Line) -> Bool {
 pub type Ceiling = F64 where 0.0 <= it <= 1.0, "must be a number from 0 to 1"
 
 // The designs of the sweeps that are named, or of all the viewer's sweeps if none is.
-pub fn list(state: State, viewer: Viewer, named: [Text], ceiling: Ceiling?) -> List<Line> {
+pub fn list(state: State, viewer: Viewer, named: [Text], ceiling: Ceiling?) -> List<DesignLine> {
   compare(chosen.map_runs(state, viewer, named, (_, _, run) => run), ceiling)
 }
 
 // A design that's above the ceiling is left out, and is nobody's rival.
-pub fn compare(runs: [Run], ceiling: Ceiling? = none) -> List<Line> {
+pub fn compare(runs: [Run], ceiling: Ceiling? = none) -> List<DesignLine> {
   claim every line in result { counts_add_up(line) }
   claim every line in result {
     every other in result {
@@ -163,10 +165,10 @@ fn lead(a: Tally, b: Tally) -> i128 {
   i128(a.successes.sum) * b.slots() - i128(b.successes.sum) * a.slots()
 }
 
-fn line_for(found: Tally, verdict: Verdict?) -> Line {
+fn line_for(found: Tally, verdict: Verdict?) -> DesignLine {
   has_counts = found.finished_seeds() > 0
   rates = found.rates()
-  Line {
+  DesignLine {
     nodes: found.design.nodes,
     slots_per_frame: found.design.slots_per_frame,
     backoff_min: found.design.backoff_min,

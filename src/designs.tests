@@ -6,13 +6,13 @@ import ./main
 import ./scenes { run_sweep, sign_up, start_sweep, submit }
 import ./slow_server
 
-data Listing is Json { total: Int, designs: List<Line> }
+data Listing is Json { total: Int, designs: List<DesignLine> }
 
 fn listing(client: TestClient, query: Str = "") -> Listing {
   json.decode<Listing>(client.get("/designs?{query}").body)
 }
 
-fn only_design(client: TestClient, query: Str = "") -> Line {
+fn only_design(client: TestClient, query: Str = "") -> DesignLine {
   found = listing(client, query)
   expect found.total == 1 and found.designs.size == 1
   found.designs[0]
@@ -26,7 +26,7 @@ test "a design is reported over its seeds, each of which counts once" with scena
     _ = run_sweep(ann, design(4, 8, (0, 7), [1, 2, 3]))
     first = only_design(ann)
     expect first
-      is Line { seeds: 3, finished_seeds: 3, successes: 798, collisions: 191, idle: 1411, .. }
+      is DesignLine { seeds: 3, finished_seeds: 3, successes: 798, collisions: 191, idle: 1411, .. }
     expect rounded(first.collision_rate) == "0.07958"
     expect rounded(first.busy_collision_rate) == "0.19312"
     expect first.success_rate == 0.3325 and rounded(first.margin) == "0.04072"
@@ -34,13 +34,20 @@ test "a design is reported over its seeds, each of which counts once" with scena
 
     overlapping = run_sweep(ann, design(4, 8, (0, 7), [3, 3, 4]))
     both = only_design(ann)
-    expect both
-      is Line { seeds: 4, finished_seeds: 4, successes: 1067, collisions: 255, idle: 1878, .. }
+    expect both is DesignLine {
+      seeds: 4,
+      finished_seeds: 4,
+      successes: 1067,
+      collisions: 255,
+      idle: 1878,
+      ..,
+    }
+
     expect rounded(both.success_rate) == "0.33344" and rounded(both.margin) == "0.02151"
 
     alone = only_design(ann, "sweep={overlapping}")
     expect alone
-      is Line { seeds: 2, finished_seeds: 2, successes: 549, collisions: 122, idle: 929, .. }
+      is DesignLine { seeds: 2, finished_seeds: 2, successes: 549, collisions: 122, idle: 929, .. }
     expect rounded(alone.margin) == "0.08736"
 
     // Bob's runs of the same design are his alone.
@@ -73,7 +80,7 @@ test "the list of designs refuses what the list of runs does" with scenarios {
 }
 
 // A design's settings, successes, success rate, margin and verdict.
-fn summary(line: Line) -> Text {
+fn summary(line: DesignLine) -> Text {
   "{line.nodes}/{line.slots_per_frame}/{line.backoff_min}-{line.backoff_max}"
     + " {json.encode(line.successes)} {rounded(line.success_rate)} {rounded(line.margin)}"
     + " {line.verdict?.name else "null"}"
@@ -169,7 +176,7 @@ test "the CSV file has what the list has, with no paging" with scenarios {
       reply = ann.get("/designs.csv?{query}&offset=1&limit=1")
       expect reply.header("content-disposition").contains("designs.csv")
       expect reply.body.starts_with("{csv_header}")
-      expect csv.decode<Line>(reply.body, ',') == listing(ann, query).designs
+      expect csv.decode<DesignLine>(reply.body, ',') == listing(ann, query).designs
     }
 
     expect ann.get("/designs.csv").body.lines()[1] == "1,2,0,0,100,2,2,200,0,200,0,0,0.5,0,best"

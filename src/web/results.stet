@@ -5,8 +5,8 @@
 import markup
 import time
 import ../access { Viewer }
-import ../comparison { Line, Order }
-import ../designs { Ceiling, Verdict }
+import ../runs { RunLine, Order }
+import ../designs { Ceiling, DesignLine, Verdict }
 import ../paging
 import ../state { State, Sweep }
 import ../sweeps
@@ -41,7 +41,7 @@ pub fn render(state: State, viewer: Viewer, asked: View, ceiling: Ceiling?, offs
   }
 
   compared = match view.kind {
-    :runs => run_table(comparison.compare(state, viewer, view.selection()), view, offset)
+    :runs => run_table(runs.list(state, viewer, view.selection()), view, offset)
     :designs =>
       design_table(designs.list(state, viewer, view.sweep, ceiling), view, ceiling, offset)
   }
@@ -65,7 +65,7 @@ fn sweep_table(rows: List<Html>) -> Html {
     """
 }
 
-fn run_table(lines: [Line], view: View, offset: Size) -> Html {
+fn run_table(lines: [RunLine], view: View, offset: Size) -> Html {
   """
     {table_links(view, none, Order.all.map(order => order_link(order, view)))}
     {rounding_note()}
@@ -78,7 +78,7 @@ fn run_table(lines: [Line], view: View, offset: Size) -> Html {
     """
 }
 
-fn design_table(lines: [designs.Line], view: View, ceiling: Ceiling?, offset: Size) -> Html {
+fn design_table(lines: [DesignLine], view: View, ceiling: Ceiling?, offset: Size) -> Html {
   links = table_links(view, ceiling, [])
   if lines.is_empty() { return "{links}<p>Every design is above the ceiling.</p>" }
 
@@ -155,7 +155,7 @@ fn order_link(order: Order, view: View) -> Html {
   "<a href='{target}' id='order-{order.name}' aria-current='{is_current}'>{order_label(order)}</a>"
 }
 
-fn run_row(line: Line, view: View) -> Html {
+fn run_row(line: RunLine, view: View) -> Html {
   outcome: Html = if (line.successes, line.collisions, line.idle)
       is (some(successes), some(collisions), some(idle)) {
     """
@@ -181,7 +181,7 @@ table verdict_label(verdict: Verdict?) -> Str {
   none          => "Too few seeds"
 }
 
-fn design_row(line: designs.Line) -> Html {
+fn design_row(line: DesignLine) -> Html {
   margin: Text = line.margin.map(rate => "±{percent(rate)}") else "–"
   outcome: Html = if line.finished_seeds > 0 {
     """

@@ -2,7 +2,7 @@
 import error
 import markup
 import server/http
-import ../comparison { Order, Selection }
+import ../runs { Order, Selection }
 import ../designs { Ceiling }
 
 pub table Kind | title: Str {

@@ -13,7 +13,7 @@ pub type Order = newest | collision_rate | busy_collision_rate
 pub data Selection is http.Query { sweep: List<Text> = [], order: Order = :newest }
 
 // One run. It has no counts or rates until it has finished.
-pub data Line {
+pub data RunLine {
   sweep: Text,
   position: Int,
   nodes: Int,
@@ -29,13 +29,13 @@ pub data Line {
   busy_collision_rate: F64?,
 }
 
-pub Line is Json { writes_null = true }
-pub Line is csv.Csv
+pub RunLine is Json { writes_null = true }
+pub RunLine is csv.Csv
 
 // Rates go from lowest to highest, and runs that have none come last. Runs that tie stay as they
 // are in `:newest`, which has the latest sweep first and each sweep's runs in the order they were
 // given.
-pub fn compare(state: State, viewer: Viewer, selection: Selection) -> List<Line> {
+pub fn list(state: State, viewer: Viewer, selection: Selection) -> List<RunLine> {
   var lines = chosen.map_runs(state, viewer, selection.sweep, line_for)
   match selection.order {
     :newest => {}
@@ -46,10 +46,10 @@ pub fn compare(state: State, viewer: Viewer, selection: Selection) -> List<Line>
   lines
 }
 
-fn line_for(sweep: Str, position: Int, run: Run) -> Line {
+fn line_for(sweep: Str, position: Int, run: Run) -> RunLine {
   Run { config, counts } = run
   rates = counts.map(found => Rates(found.successes, found.collisions, found.idle))
-  Line {
+  RunLine {
     sweep,
     position,
     nodes: config.nodes,
