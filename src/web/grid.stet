@@ -4,7 +4,7 @@ import markup
 import server/http
 import ../configuration { Backoff, Config, Frames, Nodes, Slots }
 import ../sweeps { Configs, max_runs_per_sweep }
-import ./view { Origin }
+import ./view { View }
 
 pub data Grid is http.Form { nodes: Text, slots: Text, windows: Text, frames: Text, seeds: Text }
 
@@ -16,10 +16,10 @@ pub const example = Grid {
   seeds: "1..3",
 }
 
-pub fn Grid.form(self, origin: Origin) -> Html {
+pub fn Grid.form(self, view: View) -> Html {
   """
     <h2>New sweep</h2>
-    <form class="fields" method="post" action="{origin.run_action()}">
+    <form class="fields" method="post" action="{view.run_action()}">
       <label>Nodes <input name="nodes" value="{@nodes}" required></label>
       <label>Slots per frame <input name="slots" value="{@slots}" required></label>
       <label>Backoff windows <input name="windows" value="{@windows}" required></label>

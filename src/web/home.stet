@@ -10,7 +10,7 @@ import ./grid { Grid }
 import ./layout
 import ./results
 import ./sign_in
-import ./view { Origin, View }
+import ./view { Kind, View }
 
 const style: Literal = embed "style.css"
 const script: Literal = embed "live.js"
@@ -50,7 +50,7 @@ fn show(visitor: IfSignedIn<Text>, request: Request, view: View, position: Posit
   })
 
   layout.respond(200, none, sign_in.sign_out_button(), """
-    {grid.example.form(view.origin())}
+    {grid.example.form(view)}
     {view.controls()}
     <a id="address" href="{view.address(position.offset)}" hidden></a>
     <section id="results">{content}</section>
@@ -58,15 +58,21 @@ fn show(visitor: IfSignedIn<Text>, request: Request, view: View, position: Posit
     """)
 }
 
-fn submit(caller: SignedIn<Text>, request: Request, origin: Origin, typed: Grid) -> Response {
+// What a form's address says of the page that sent it. Reading a whole `View` here would refuse a
+// form over an order or a sweep that it never uses.
+data FormQuery is http.Query { view: Kind = :runs, ceiling: Text = "" }
+
+fn FormQuery.page(self) -> View { View { kind: @view, ceiling: @ceiling } }
+
+fn submit(caller: SignedIn<Text>, request: Request, query: FormQuery, typed: Grid) -> Response {
   {
     configs = typed.configs()
     database.write(request, caller, (state, tx) => {
       _ = sweeps.submit(edit state, edit tx, configs)
-      http.redirect(origin.after_form())
+      http.redirect(query.page().after_form())
     })
   } catch e {
-    refusal(e, typed.form(origin))
+    refusal(e, typed.form(query.page()))
   }
 }
 
@@ -76,10 +82,10 @@ fn refusal(failure: error.Error, form: Html) -> Response {
     .with_failure(failure)
 }
 
-fn delete(caller: SignedIn<Text>, request: Request, id: Str, origin: Origin) -> Response {
+fn delete(caller: SignedIn<Text>, request: Request, id: Str, query: FormQuery) -> Response {
   database.write(request, caller, (state, tx) => {
     // The button may outlast its sweep, which another tab can delete.
     if sweeps.exists(state, access.writer_for(tx), id) { sweeps.delete(edit state, edit tx, id) }
-    http.redirect(origin.after_form())
+    http.redirect(query.page().after_form())
   })
 }

@@ -139,7 +139,7 @@ fn sweep_row(id: Text, sweep: Sweep, view: View) -> Html {
     <tr><td>{sweep_link("sweep-{id}", id, view)}<td>{time.format(sweep.submitted_at)}
       <td>{sweep.finished} of {sweep.runs}{reused} <progress value="{sweep.finished}" max="{sweep.runs}"></progress>
       <td><a id="compare-{id}" href="{View { ..view, sweep: chosen }.address()}">{label}</a>
-      <td><form class="delete" method="post" action="{view.origin().delete_action(id)}"><button id="delete-{id}">Delete</button></form></tr>
+      <td><form class="delete" method="post" action="{view.delete_action(id)}"><button id="delete-{id}">Delete</button></form></tr>
     """
 }
 

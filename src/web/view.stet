@@ -42,23 +42,43 @@ fn read_percentage(typed: Str) -> Ceiling? {
 }
 
 pub fn View.address(self, offset: Int = 0) -> Text {
-  start = match @kind {
+  start: Href = match @kind {
     :runs => "/?order={@order.name}"
-    :designs => "/?view=designs&ceiling={@ceiling.percent_encode()}"
+    :designs => @remembered_in("/")
   }
 
-  start + @sweep_query() + if offset > 0 { "&offset={offset}" } else { "" }
+  paging: List<Text> = if offset > 0 { ["offset={offset}"] } else { [] }
+  (["{start}"] + @sweep_parameters() + paging).join("&")
 }
 
 pub fn View.csv_address(self, ceiling: Ceiling?) -> Text {
-  match (@kind, ceiling) {
-    (:runs, _) => "/runs.csv?order={@order.name}{@sweep_query()}"
-    (:designs, some(rate)) => "/designs.csv?max_busy_collision_rate={rate}{@sweep_query()}"
-    (:designs, none) => "/designs.csv?{@sweep_query().trim_prefix("&")}"
+  options: List<Text> = match (@kind, ceiling) {
+    (:runs, _) => ["order={@order.name}"]
+    (:designs, some(rate)) => ["max_busy_collision_rate={rate}"]
+    (:designs, none) => []
   }
+
+  "/{@kind.name}.csv?{(options + @sweep_parameters()).join("&")}"
 }
 
-fn View.sweep_query(self) -> Text { @sweep.map(id => "&sweep={id.percent_encode()}").join("") }
+fn View.sweep_parameters(self) -> List<Text> { @sweep.map(id => "sweep={id.percent_encode()}") }
+
+pub fn View.run_action(self) -> Href { @remembered_in("/forms/sweeps") }
+
+pub fn View.delete_action(self, sweep: Str) -> Href {
+  @remembered_in("/forms/sweeps/{sweep}/delete")
+}
+
+// Where a designer goes once they've run or deleted a sweep. It shows all of their sweeps.
+pub fn View.after_form(self) -> Href { @remembered_in("/") }
+
+// Adds to a path what it takes to come back to this kind of view, with its ceiling.
+fn View.remembered_in(self, path: Href) -> Href {
+  match @kind {
+    :runs => path
+    :designs => "{path}?view=designs&ceiling={@ceiling}"
+  }
+}
 
 // The address of this view for one sweep alone.
 pub fn View.address_of(self, sweep: Str) -> Text {
@@ -90,32 +110,4 @@ fn hidden_sweep(id: Str) -> Html { "<input type='hidden' name='sweep' value='{id
 
 fn View.link_to(self, kind: Kind) -> Html {
   "<a href='{View { ..self, kind }.address()}' aria-current='{kind == @kind}'>{kind.title}</a>"
-}
-
-// Which view a form was sent from. Its address says this, so that the designer can return there.
-pub data Origin { kind: Kind = :runs, ceiling: Text = "" }
-pub Origin is http.Query { kind as "view" }
-
-pub fn View.origin(self) -> Origin { Origin { kind: @kind, ceiling: @ceiling } }
-
-pub fn Origin.run_action(self) -> Href {
-  match @kind {
-    :runs => "/forms/sweeps"
-    :designs => "/forms/sweeps?view=designs&ceiling={@ceiling}"
-  }
-}
-
-pub fn Origin.delete_action(self, sweep: Str) -> Href {
-  match @kind {
-    :runs => "/forms/sweeps/{sweep}/delete"
-    :designs => "/forms/sweeps/{sweep}/delete?view=designs&ceiling={@ceiling}"
-  }
-}
-
-// Where a designer goes once they've run or deleted a sweep. It shows all of their sweeps.
-pub fn Origin.after_form(self) -> Href {
-  match @kind {
-    :runs => "/"
-    :designs => "/?view=designs&ceiling={@ceiling}"
-  }
 }
