@@ -10,6 +10,7 @@ import ../designs { Ceiling, DesignLine, Verdict }
 import ../paging
 import ../state { State, Sweep }
 import ../sweeps
+import ./percent
 import ./view { View }
 
 const rows_per_page = 200
@@ -160,7 +161,7 @@ fn run_row(line: RunLine, view: View) -> Html {
       is (some(successes), some(collisions), some(idle)) {
     """
       <td>{successes.with_commas()}<td>{collisions.with_commas()}<td>{idle.with_commas()}
-      <td>{rate_bar(line.collision_rate, percent)}<td>{rate_bar(line.busy_collision_rate, percent_rounded_up)}
+      <td>{rate_bar(line.collision_rate, percent.nearest)}<td>{rate_bar(line.busy_collision_rate, percent.rounded_up)}
       """
   } else {
     "<td colspan='5'>Not finished yet"
@@ -182,11 +183,11 @@ table verdict_label(verdict: Verdict?) -> Str {
 }
 
 fn design_row(line: DesignLine) -> Html {
-  margin: Text = line.margin.map(rate => "±{percent(rate)}") else "–"
+  margin: Text = line.margin.map(rate => "±{percent.nearest(rate)}") else "–"
   outcome: Html = if line.finished_seeds > 0 {
     """
-      <td>{rate_bar(line.success_rate, percent)}<td>{margin}<td>{rate_bar(line.collision_rate, percent)}
-      <td>{rate_bar(line.busy_collision_rate, percent_rounded_up)}<td>{verdict_label(line.verdict)}
+      <td>{rate_bar(line.success_rate, percent.nearest)}<td>{margin}<td>{rate_bar(line.collision_rate, percent.nearest)}
+      <td>{rate_bar(line.busy_collision_rate, percent.rounded_up)}<td>{verdict_label(line.verdict)}
       """
   } else {
     "<td colspan='5'>Not finished yet"
@@ -202,21 +203,6 @@ fn design_row(line: DesignLine) -> Html {
 fn rate_bar(found: F64?, show: fn(F64) -> Text) -> Html {
   rate = found else return "Nothing sent"
   "{show(rate)}<meter value='{rate.to_fixed(4)}'></meter>"
-}
-
-// A run that had any collision never shows as 0%.
-fn percent(rate: F64) -> Text {
-  if 0.0 < rate < 0.0001 { "<0.01%" } else { "{(rate * 100.0).to_fixed(2)}%" }
-}
-
-expect percent(0.0) == "0.00%" and percent(0.000001) == "<0.01%" and percent(0.25) == "25.00%"
-
-// This is the lowest ceiling, to two decimals, that keeps a design with this rate. It compares as
-// the ceiling does, since `ceil` would raise an exact rate whose product comes out a little high.
-fn percent_rounded_up(rate: F64) -> Text {
-  nearest = (rate * 10_000.0).round()
-  hundredths = if rate <= nearest / 10_000.0 { nearest } else { nearest + 1.0 }
-  "{(hundredths / 100.0).to_fixed(2)}%"
 }
 
 fn rounding_note() -> Html {

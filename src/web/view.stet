@@ -2,8 +2,9 @@
 import error
 import markup
 import server/http
-import ../runs { Order, Selection }
 import ../designs { Ceiling }
+import ../runs { Order, Selection }
+import ./percent
 
 pub table Kind | title: Str {
   runs         | "Runs"
@@ -25,20 +26,11 @@ pub fn View.selection(self) -> Selection { Selection { sweep: @sweep, order: @or
 // Fails with a 400 that says what to type.
 pub fn View.ceiling_rate(self) -> Ceiling? {
   if @kind is :runs or @ceiling.is_blank() { return none }
-  rate = read_percentage(@ceiling) else fail error.bad_request(
+  rate = percent.read_ceiling(@ceiling) else fail error.bad_request(
     "The ceiling must be a percentage from 0 to 100, or blank for none."
   )
 
   rate
-}
-
-// This moves the decimal point before the number is rounded. Dividing by 100 would round it twice,
-// and could leave out a design that's exactly at the ceiling.
-fn read_percentage(typed: Str) -> Ceiling? {
-  number = typed.trim().trim_suffix("%").trim().lower_ascii()
-  (digits, exponent) = number.cut('e')
-  power = try (try (exponent else "0").to_int()).checked_sub(2)
-  Ceiling.of(try "{digits}e{power}".to_float())
 }
 
 pub fn View.address(self, offset: Int = 0) -> Text {
