@@ -44,9 +44,9 @@ data Position is http.Query { offset: Size = 0 }
 
 fn show(visitor: IfSignedIn<Text>, request: Request, view: View, position: Position) -> Response {
   caller = visitor.caller else return sign_in.form()
-  ceiling = view.ceiling_rate() catch e { return refusal(e, view.controls()) }
+  _ = view.ceiling_rate() catch e { return refusal(e, view.controls()) }
   content = database.read(request, state => {
-    results.render(state, access.viewer_on_public_route(caller), view, ceiling, position.offset)
+    results.render(state, access.viewer_on_public_route(caller), view, position.offset)
   })
 
   layout.respond(200, none, sign_in.sign_out_button(), """

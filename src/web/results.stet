@@ -6,7 +6,7 @@ import markup
 import time
 import ../access { Viewer }
 import ../runs { RunLine, Order }
-import ../designs { Ceiling, DesignLine, Verdict }
+import ../designs { DesignLine, Verdict }
 import ../paging
 import ../state { State, Sweep }
 import ../sweeps
@@ -17,7 +17,7 @@ const rows_per_page = 200
 const recent_sweeps = 10
 
 // A chosen sweep that the viewer doesn't have is left out, of the links too.
-pub fn render(state: State, viewer: Viewer, asked: View, ceiling: Ceiling?, offset: Size) -> Html {
+pub fn render(state: State, viewer: Viewer, asked: View, offset: Size) -> Html {
   view = View { ..asked, sweep: asked.sweep.filter(id => sweeps.exists(state, viewer, id)) }
   is_any_missing = view.sweep.size < asked.sweep.size
   sweep_rows = listed_sweeps(state, viewer, view)
@@ -44,7 +44,7 @@ pub fn render(state: State, viewer: Viewer, asked: View, ceiling: Ceiling?, offs
   compared = match view.kind {
     :runs => run_table(runs.list(state, viewer, view.selection()), view, offset)
     :designs =>
-      design_table(designs.list(state, viewer, view.sweep, ceiling), view, ceiling, offset)
+      design_table(designs.list(state, viewer, view.sweep, view.ceiling_rate()), view, offset)
   }
 
   """
@@ -68,7 +68,7 @@ fn sweep_table(rows: List<Html>) -> Html {
 
 fn run_table(lines: [RunLine], view: View, offset: Size) -> Html {
   """
-    {table_links(view, none, Order.all.map(order => order_link(order, view)))}
+    {table_links(view, Order.all.map(order => order_link(order, view)))}
     {rounding_note()}
     <div class="scroll" id="runs"><table>
       <tr><th>Sweep<th>Nodes<th>Slots per frame<th>Backoff<th>Frames<th>Seed<th>Successes
@@ -79,8 +79,8 @@ fn run_table(lines: [RunLine], view: View, offset: Size) -> Html {
     """
 }
 
-fn design_table(lines: [DesignLine], view: View, ceiling: Ceiling?, offset: Size) -> Html {
-  links = table_links(view, ceiling, [])
+fn design_table(lines: [DesignLine], view: View, offset: Size) -> Html {
+  links = table_links(view, [])
   if lines.is_empty() { return "{links}<p>Every design is above the ceiling.</p>" }
 
   """
@@ -98,12 +98,12 @@ fn design_table(lines: [DesignLine], view: View, ceiling: Ceiling?, offset: Size
     """
 }
 
-fn table_links(view: View, ceiling: Ceiling?, orders: List<Html>) -> Html {
+fn table_links(view: View, orders: List<Html>) -> Html {
   """
     <nav>
       {all_sweeps_link(view)}
       {orders}
-      <a id="download" href="{view.csv_address(ceiling)}">Download CSV</a>
+      <a id="download" href="{view.csv_address()}">Download CSV</a>
     </nav>
     """
 }

@@ -23,7 +23,8 @@ pub View is http.Query { kind as "view" }
 
 pub fn View.selection(self) -> Selection { Selection { sweep: @sweep, order: @order } }
 
-// Fails with a 400 that says what to type.
+// Fails with a 400 that says what to type. This is the only way to the rate, so it's always the one
+// that the page shows.
 pub fn View.ceiling_rate(self) -> Ceiling? {
   if @kind is :runs or @ceiling.is_blank() { return none }
   rate = percent.read_ceiling(@ceiling) else fail error.bad_request(
@@ -43,8 +44,8 @@ pub fn View.address(self, offset: Int = 0) -> Text {
   (["{start}"] + @sweep_parameters() + paging).join("&")
 }
 
-pub fn View.csv_address(self, ceiling: Ceiling?) -> Text {
-  options: List<Text> = match (@kind, ceiling) {
+pub fn View.csv_address(self) -> Text {
+  options: List<Text> = match (@kind, @ceiling_rate()) {
     (:runs, _) => ["order={@order.name}"]
     (:designs, some(rate)) => ["max_busy_collision_rate={rate}"]
     (:designs, none) => []
