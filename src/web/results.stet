@@ -3,67 +3,61 @@
 // After a refresh, live.js finds the designer's place again by its id. So each link, button and
 // table has one, which says what it does and for which sweep or run, and never where it's shown.
 import markup
-import time
 import ../access { Viewer }
-import ../runs { RunLine, Order }
 import ../designs { DesignLine, Verdict }
 import ../paging
-import ../state { State, Sweep }
+import ../runs { Order, RunLine }
+import ../state { State }
 import ../sweeps
 import ./percent
+import ./sweep_list { sweep_link }
 import ./view { View }
 
 const rows_per_page = 200
-const recent_sweeps = 10
 
-// A chosen sweep that the viewer doesn't have is left out, of the links too.
-pub fn render(state: State, viewer: Viewer, asked: View, offset: Size) -> Html {
-  view = View { ..asked, sweep: asked.sweep.filter(id => sweeps.exists(state, viewer, id)) }
-  is_any_missing = view.sweep.size < asked.sweep.size
-  sweep_rows = listed_sweeps(state, viewer, view)
-    .map(id => sweep_row(id, sweeps.find(state, viewer, id), view))
+// How many of the chosen sweeps the viewer doesn't have.
+type Missing = no_sweep | some_sweeps | every_sweep
 
-  // A view that names no sweeps would show them all.
-  if is_any_missing and view.sweep.is_empty() {
-    return """
-      {sweep_table(sweep_rows)}
-      <h2>{view.kind.title}</h2>
+pub fn render(state: State, viewer: Viewer, take view: View, offset: Size) -> Html {
+  missing = leave_out_missing(state, viewer, edit view)
+  recent = sweep_list.render(state, viewer, view)
+  if recent is none and missing is :no_sweep { return "<p>You have no runs yet.</p>" }
+
+  compared: Html = match missing {
+    :no_sweep => comparison(state, viewer, view, offset)
+    :some_sweeps => """
+      <p class='problem'>A chosen sweep wasn't found, so it's left out.</p>{comparison(state, viewer, view, offset)}
+      """
+
+    // The view now names no sweeps, so comparing would show them all.
+    :every_sweep => """
       <p class="problem">No chosen sweep was found.</p>
-      <nav>{all_sweeps_link(asked)}</nav>
+      <nav>{all_sweeps_link(view, is_current: false)}</nav>
       """
   }
 
-  if sweep_rows.is_empty() { return "<p>You have no runs yet.</p>" }
+  sweeps_shown: Html = recent else ""
+  """
+    {sweeps_shown}
+    <h2>{view.kind.title}</h2>
+    {compared}
+    """
+}
 
-  notice: Html = if is_any_missing {
-    "<p class='problem'>A chosen sweep wasn't found, so it's left out.</p>"
-  } else {
-    ""
-  }
+// Takes the missing sweeps out of the view, and so out of every link that's made from it.
+fn leave_out_missing(state: State, viewer: Viewer, edit view: View) -> Missing {
+  chosen = view.sweep.size
+  view.sweep.retain(id => sweeps.exists(state, viewer, id))
+  if view.sweep.size == chosen { return :no_sweep }
+  if view.sweep.is_empty() { :every_sweep } else { :some_sweeps }
+}
 
-  compared = match view.kind {
+fn comparison(state: State, viewer: Viewer, view: View, offset: Size) -> Html {
+  match view.kind {
     :runs => run_table(runs.list(state, viewer, view.selection()), view, offset)
     :designs =>
       design_table(designs.list(state, viewer, view.sweep, view.ceiling_rate()), view, offset)
   }
-
-  """
-    {sweep_table(sweep_rows)}
-    <h2>{view.kind.title}</h2>
-    {notice}{compared}
-    """
-}
-
-fn sweep_table(rows: List<Html>) -> Html {
-  if rows.is_empty() { return "" }
-
-  """
-    <h2>Recent sweeps</h2>
-    <div class="scroll" id="sweeps"><table>
-      <tr><th>Sweep<th>Submitted<th>Finished runs<th><th></tr>
-      {rows}
-    </table></div>
-    """
 }
 
 fn run_table(lines: [RunLine], view: View, offset: Size) -> Html {
@@ -101,46 +95,17 @@ fn design_table(lines: [DesignLine], view: View, offset: Size) -> Html {
 fn table_links(view: View, orders: List<Html>) -> Html {
   """
     <nav>
-      {all_sweeps_link(view)}
+      {all_sweeps_link(view, is_current: view.sweep.is_empty())}
       {orders}
       <a id="download" href="{view.csv_address()}">Download CSV</a>
     </nav>
     """
 }
 
-fn all_sweeps_link(view: View) -> Html {
+fn all_sweeps_link(view: View, is_current: Bool) -> Html {
   everything = View { ..view, sweep: [] }.address()
   """
-    <a id="all-sweeps" href="{everything}" aria-current="{view.sweep.is_empty()}">All sweeps</a>
-    """
-}
-
-// The newest few, and then any older ones that are being compared.
-fn listed_sweeps(state: State, viewer: Viewer, view: View) -> List<Text> {
-  newest = state.sweeps.all().under(viewer.designer()).reversed().limit(recent_sweeps)
-  var ids = Set.of(newest.map(row => copy row.key().1))
-  ids.extend(view.sweep)
-  ids.keys()
-}
-
-// Sweeps' ids begin with the time, so their ends are what tells them apart.
-fn sweep_link(link_id: Str, sweep: Str, view: View) -> Html {
-  "<a id='{link_id}' href='{view.address_of(sweep)}'><code>{sweep.last_bytes(6)}</code></a>"
-}
-
-fn sweep_row(id: Text, sweep: Sweep, view: View) -> Html {
-  (label, chosen) = if view.sweep.has(id) {
-    ("Remove from comparison", view.sweep.filter(other => other != id))
-  } else {
-    ("Add to comparison", view.sweep + [id])
-  }
-
-  reused: Text = if sweep.reused > 0 { ", {sweep.reused} reused" } else { "" }
-  """
-    <tr><td>{sweep_link("sweep-{id}", id, view)}<td>{time.format(sweep.submitted_at)}
-      <td>{sweep.finished} of {sweep.runs}{reused} <progress value="{sweep.finished}" max="{sweep.runs}"></progress>
-      <td><a id="compare-{id}" href="{View { ..view, sweep: chosen }.address()}">{label}</a>
-      <td><form class="delete" method="post" action="{view.delete_action(id)}"><button id="delete-{id}">Delete</button></form></tr>
+    <a id="all-sweeps" href="{everything}" aria-current="{is_current}">All sweeps</a>
     """
 }
 
