@@ -74,18 +74,20 @@ fn order_link(order: Order, view: View) -> Html {
 fn run_row(line: RunLine, view: View) -> Html {
   outcome: Html = if (line.successes, line.collisions, line.idle)
       is (some(successes), some(collisions), some(idle)) {
+    (of_all, of_busy) = collision_cells(line.collision_rate, line.busy_collision_rate)
     """
       <td>{successes.with_commas()}<td>{collisions.with_commas()}<td>{idle.with_commas()}
-      <td>{rate_bar(line.collision_rate, percent.nearest)}<td>{rate_bar(line.busy_collision_rate, percent.rounded_up)}
+      {of_all}{of_busy}
       """
   } else {
     "<td colspan='5'>Not finished yet"
   }
 
+  design =
+    design_cells(line.nodes, line.slots_per_frame, line.backoff_min, line.backoff_max, line.frames)
   """
     <tr><td>{sweep_link("run-{line.sweep}-{line.position}", line.sweep, view)}
-      <td>{line.nodes}<td>{line.slots_per_frame}
-      <td>{line.backoff_min}–{line.backoff_max}<td>{line.frames.with_commas()}<td>{line.seed}
+      {design}<td>{line.seed}
       {outcome}</tr>
     """
 }
@@ -100,24 +102,38 @@ table verdict_label(verdict: Verdict?) -> Str {
 fn design_row(line: DesignLine) -> Html {
   margin: Text = line.margin.map(rate => "±{percent.nearest(rate)}") else "–"
   outcome: Html = if line.finished_seeds > 0 {
+    (of_all, of_busy) = collision_cells(line.collision_rate, line.busy_collision_rate)
     """
-      <td>{rate_bar(line.success_rate, percent.nearest)}<td>{margin}<td>{rate_bar(line.collision_rate, percent.nearest)}
-      <td>{rate_bar(line.busy_collision_rate, percent.rounded_up)}<td>{verdict_label(line.verdict)}
+      {rate_cell(line.success_rate, percent.nearest)}<td>{margin}{of_all}
+      {of_busy}<td>{verdict_label(line.verdict)}
       """
   } else {
     "<td colspan='5'>Not finished yet"
   }
 
+  design =
+    design_cells(line.nodes, line.slots_per_frame, line.backoff_min, line.backoff_max, line.frames)
   """
-    <tr class="{line.verdict?.name else ""}"><td>{line.nodes}<td>{line.slots_per_frame}
-      <td>{line.backoff_min}–{line.backoff_max}<td>{line.frames.with_commas()}
+    <tr class="{line.verdict?.name else ""}">{design}
       <td>{line.finished_seeds} of {line.seeds}{outcome}</tr>
     """
 }
 
-fn rate_bar(found: F64?, show: fn(F64) -> Text) -> Html {
-  rate = found else return "Nothing sent"
-  "{show(rate)}<meter value='{rate.to_fixed(4)}'></meter>"
+fn design_cells(nodes: Int, slots: Int, backoff_min: Int, backoff_max: Int, frames: Int) -> Html {
+  """
+    <td>{nodes}<td>{slots}
+      <td>{backoff_min}–{backoff_max}<td>{frames.with_commas()}
+    """
+}
+
+// Only the rate of busy slots is rounded up, since that's the one that a ceiling limits.
+fn collision_cells(of_all_slots: F64?, of_busy_slots: F64?) -> (Html, Html) {
+  (rate_cell(of_all_slots, percent.nearest), rate_cell(of_busy_slots, percent.rounded_up))
+}
+
+fn rate_cell(found: F64?, show: fn(F64) -> Text) -> Html {
+  rate = found else return "<td>Nothing sent"
+  "<td>{show(rate)}<meter value='{rate.to_fixed(4)}'></meter>"
 }
 
 fn rounding_note() -> Html {
