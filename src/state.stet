@@ -9,20 +9,22 @@ import ./channel { Counts }
 import ./configuration { Config }
 import ./timeline
 
-// Its runs are handed to the job queue in order, passing over those that were reused. `queued` is
-// the position that this has reached, and `reused_ahead` is how many reused runs it has yet to
-// pass.
+// Its runs are handed to the job queue in order, passing over those that were reused.
+// `next_position` is the first that hasn't been reached, and `reused_ahead` is how many reused runs
+// there are from that one on.
 pub data Sweep {
   submitted_at: Moment,
   runs: Size,
-  queued: Size,
+  next_position: Size,
   finished: Size = 0,
   reused: Size = 0,
   reused_ahead: Size = 0,
-} where finished <= queued + reused_ahead <= runs and reused <= finished
+} where finished <= next_position + reused_ahead <= runs and reused <= finished
+
+pub Sweep is store.Row { next_position as "queued" }  // Saved sweeps have it under that name.
 
 // How many of its runs have had a job, or need none.
-pub fn Sweep.started(self) -> Int { @queued + @reused_ahead }
+pub fn Sweep.queued_or_reused(self) -> Int { @next_position + @reused_ahead }
 
 // A run has no counts until it has finished.
 pub data Run { config: Config, counts: Counts? = none }

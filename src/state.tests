@@ -18,7 +18,7 @@ fn broken_by(user_id: Str, make_edit: fn(edit State)) -> Text? {
 }
 
 fn put_sweep(edit state: State, owner: Str, id: Str, runs: Size, finished: Size = 0) {
-  sweep = Sweep { submitted_at: Moment.epoch(), runs, queued: runs, finished }
+  sweep = Sweep { submitted_at: Moment.epoch(), runs, next_position: runs, finished }
   state.sweeps.put((owner, id), Private(owner, sweep))
 }
 
@@ -63,7 +63,7 @@ test "a designer can change only their own rows" {
 
 test "a row belongs to the designer it was saved for" {
   rule = "a row belongs to the designer it was saved for"
-  (run, sweep) = (Run { config }, Sweep { submitted_at: Moment.epoch(), runs: 0, queued: 0 })
+  (run, sweep) = (Run { config }, Sweep { submitted_at: Moment.epoch(), runs: 0, next_position: 0 })
   expect broken_by("bo", state => state.runs.put(("bo", "s", 0), Private("ann", run))) == rule
   expect broken_by("bo", state => state.sweeps.put(("bo", "s"), Private("ann", sweep))) == rule
 }

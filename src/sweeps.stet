@@ -119,7 +119,7 @@ pub fn submit(edit state: State, edit tx: Tx, configs: Configs) -> Text {
   var sweep = Sweep {
     submitted_at: tx.now,
     runs: runs.size,
-    queued: 0,
+    next_position: 0,
     finished: reused,
     reused,
     reused_ahead: reused,
@@ -157,7 +157,7 @@ pub fn record(edit state: State, edit tx: Tx, job: RunJob, outcome: Outcome) {
   var sweep = access.writer_for(tx).open(stored)
   key = (copy tx.user_id, copy job.sweep, job.position)
   waiting = state.runs.get(key) else panic("a sweep has all of its runs")
-  if not (0 <= job.position < sweep.queued)
+  if not (0 <= job.position < sweep.next_position)
       or access.writer_for(tx).open(waiting).counts is not none {
     panic("a job is saved once, for a run that was queued")
   }
@@ -194,22 +194,23 @@ pub fn delete(edit state: State, edit tx: Tx, id: Str) {
 }
 
 fn queue_more(state: State, edit tx: Tx, id: Str, edit sweep: Sweep) {
-  // Until a sweep has finished, it counts a run as queued. That the run has a job is only tested.
-  claim sweep.finished == sweep.runs or sweep.finished < sweep.started()
+  // An unfinished sweep counts more runs as queued or reused than as finished, so some run should
+  // have a job. That it really has one is only tested.
+  claim sweep.finished == sweep.runs or sweep.finished < sweep.queued_or_reused()
   claim sweep.runs == old sweep.runs and sweep.finished == old sweep.finished
   claim sweep.reused == old sweep.reused
   claim tx.user_id == old tx.user_id
 
   designer = copy tx.user_id
-  while sweep.started() < min(sweep.finished + jobs_per_sweep, sweep.runs) {
-    position = sweep.queued
+  while sweep.queued_or_reused() < min(sweep.finished + jobs_per_sweep, sweep.runs) {
+    position = sweep.next_position
     stored = state.runs.get((designer, id, position)) else panic("a sweep has all of its runs")
     Run { config, counts } = access.writer_for(tx).open(stored)
     if counts is none {
       RunJobs {}.add(edit tx, designer, RunJob { designer, sweep: id, position, config })
-      sweep.queued += 1
+      sweep.next_position += 1
     } else {
-      sweep = Sweep { ..sweep, queued: position + 1, reused_ahead: sweep.reused_ahead - 1 }
+      sweep = Sweep { ..sweep, next_position: position + 1, reused_ahead: sweep.reused_ahead - 1 }
     }
   }
 }
