@@ -31,7 +31,8 @@ const busy_designers = 64
 // busy ones' runs have to fit in the rest.
 const max_runs_in_progress = (busy_designers * runs_per_designer * 4).ceil_div(3)
 
-// A run in progress has one slice waiting at most, so this never fills.
+// A run in progress has one slice waiting at most. But the work queue keeps its last eighth for
+// designers who have few waiting, so this is doubled to stay well clear of that and refuse nobody.
 pub const slice_capacity = 2 * max_runs_in_progress
 
 // Nothing about a run can fail for good, and one that was given up would stall its sweep.
@@ -75,14 +76,15 @@ fn simulate_run(job: RunJob) -> Outcome? {
   busy = Busy.add_run(job.designer)
   var run = Paced { progress: Simulation(job.config), frames: pacing.first_frames(job.config) }
   while not run.progress.is_finished() {
-    if not database.state().sweeps.has((job.designer, job.sweep)) { return none }
+    if not sweeps.exists(database.state(), job.designer, job.sweep) { return none }
     run = busy.within_share(() => work_queue.call(Slices, run))
   }
 
   run.progress.outcome()
 }
 
-// The work queue tells designers apart by a number, which mustn't be 0.
+// The work queue tells designers apart by a number, which mustn't be 0, so this adds 1 to a hash.
+// Dropping one of the hash's 64 bits makes it fit in an Int, and a second leaves room for that 1.
 fn tenant_number(designer: Str) -> Int { Int(sha256.sha256(designer).load_le64(0) >> 2) + 1 }
 
 // The worker times the slice, since the wait for a turn mustn't count.

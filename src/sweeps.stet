@@ -51,9 +51,8 @@ pub fn find(state: State, viewer: Viewer, id: Str) -> Sweep {
   viewer.open(error.found(state.sweeps.get((viewer.designer(), id))))
 }
 
-pub fn exists(state: State, viewer: Viewer, id: Str) -> Bool {
-  state.sweeps.has((viewer.designer(), id))
-}
+// This opens no row, so it needs no `Viewer`, which a job doesn't have.
+pub fn exists(state: State, designer: Str, id: Str) -> Bool { state.sweeps.has((designer, id)) }
 
 // Saves a sweep for the designer that the change is for, starts it, and returns its id. A run that
 // they have already finished is reused, and needs no job.

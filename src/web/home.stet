@@ -85,7 +85,7 @@ fn refusal(failure: error.Error, form: Html) -> Response {
 fn delete(caller: SignedIn<Text>, request: Request, id: Str, query: FormQuery) -> Response {
   database.write(request, caller, (state, tx) => {
     // The button may outlast its sweep, which another tab can delete.
-    if sweeps.exists(state, access.writer_for(tx), id) { sweeps.delete(edit state, edit tx, id) }
+    if sweeps.exists(state, tx.user_id, id) { sweeps.delete(edit state, edit tx, id) }
     http.redirect(query.page().after_form())
   })
 }

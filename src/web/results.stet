@@ -44,7 +44,7 @@ pub fn render(state: State, viewer: Viewer, take view: View, offset: Size) -> Ht
 // Takes the missing sweeps out of the view, and so out of every link that's made from it.
 fn leave_out_missing(state: State, viewer: Viewer, edit view: View) -> Missing {
   chosen = view.sweep.size
-  view.sweep.retain(id => sweeps.exists(state, viewer, id))
+  view.sweep.retain(id => sweeps.exists(state, viewer.designer(), id))
   if view.sweep.size == chosen { return :no_sweep }
   if view.sweep.is_empty() { :every_sweep } else { :some_sweeps }
 }
