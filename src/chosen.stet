@@ -15,8 +15,9 @@ pub fn map_runs<T: Owned>(
 ) -> List<T> {
   var items = List<T>()
   for id in reverse sweep_ids(state, viewer, named) {
-    for row in state.runs.all().under((viewer.designer(), id)) {
-      items.push(item_for(id, row.key().2, viewer.open(row.value())))
+    // A sweep has a run at every position, and counting them is quicker than reading each key.
+    for position, row in state.runs.all().under((viewer.designer(), id)) {
+      items.push(item_for(id, position, viewer.open(row.value())))
     }
   }
 
