@@ -1,49 +1,102 @@
 # Slotted Beacon Collision Lab
 
-An HTTP service that runs seeded simulations of slotted beacon broadcast with randomized backoff. Designers submit sweeps of configurations, which run in the background, and compare their collision rates on a page that updates as results come in.
+The lab helps the designers of a low-power sensor network to pick a frame length and a backoff window before the hardware exists. It simulates nodes that broadcast beacons on a shared channel, and says which settings get the most beacons through. It's an HTTP service, with a page for people and routes for programs.
 
-As a frame starts, each node that has no beacon waiting draws a backoff from the window, waits that many slots, and sends. A wait that's longer than the frame carries on into the next. Each run counts its successes, collisions and idle slots, and has two rates:
+Time is divided into frames, and each frame into slots. As a frame starts, each node that has no beacon waiting draws a backoff from the window, waits that many slots, and sends. A wait that's longer than the frame carries on into the next. A slot is a success if exactly one node sends in it, a collision if two or more do, and idle if none does.
 
-- `collision_rate` is collisions over all slots.
-- `busy_collision_rate` is collisions over the slots in which anyone sent, and is null if nobody did.
+## Picking a design
 
-A run that you've already finished, with the same configuration and seed, is *reused*: it's finished as its sweep is accepted, with a copy of those counts. So adding seeds to a sweep costs only the new ones. A colleague's runs are private, and aren't reused.
-
-A *design* is a configuration without its seed. To help in picking one, each design's counts are summed over its finished seeds, and it's given:
-
-- `success_rate`, which is successes over all slots, and the two collision rates.
-- `margin`, which is half the width of the success rate's 95% confidence interval. That takes two finished seeds.
-- `verdict`, among the designs that have the same number of nodes and a margin. It's `best` if none has a higher success rate, `close` if its interval reaches a best design's, so that the gap could be luck, and otherwise `behind`.
-
-A ceiling on the busy collision rate leaves out the designs that collide too much. The page rounds that rate up, so typing it as it's shown keeps the design. NOTES.md has the exact rules.
-
-## Running it
+Build the lab, and start it:
 
     stet build
     tmp/main
 
-That serves this machine only. Open http://127.0.0.1:8080, create an account, and run a sweep. The page's Runs and Designs links switch between the two views. The settings are `HOST`, `PORT`, `DATA` (the folder for its data, `data` by default), `MAX_RUN_STEPS`, and the two for a team, below. A program can do the same, with a cookie for its session:
+Open http://127.0.0.1:8080, create an account, and fill in the form with the settings that you want to try and at least two seeds. Press Run, and then follow the Designs link. The page fills in as the results come, and marks the best design.
 
-    curl -c /tmp/jar 127.0.0.1:8080/join --json '{"name": "ann", "password": "a long password"}'
-    curl -b /tmp/jar 127.0.0.1:8080/sweeps --json '{"configurations": [
-      {"nodes": 10, "slots_per_frame": 16, "backoff_min": 0, "backoff_max": 15, "frames": 1000, "seed": 42},
-      {"nodes": 10, "slots_per_frame": 16, "backoff_min": 0, "backoff_max": 7, "frames": 1000, "seed": 42}]}'
-    curl -b /tmp/jar '127.0.0.1:8080/runs.csv?order=busy_collision_rate'
-    curl -b /tmp/jar '127.0.0.1:8080/designs?max_busy_collision_rate=0.3'
+You can do the same from another terminal, with curl 7.82 or later. Your ids and times will differ from these. First sign up, which saves your session's cookie:
+
+```sh
+curl -s -w '\n' -c /tmp/jar 127.0.0.1:8080/join --json '{"name": "ann", "password": "a long password"}'
+```
+```text
+{"id":"m066481153c3106644472f86b69251a64","name":"ann","role":0,"disabled":false,"invited":false,"guest":false,"unconfirmed":false}
+```
+
+Submit two backoff windows, with three seeds for each:
+
+```sh
+curl -s -w '\n' -b /tmp/jar 127.0.0.1:8080/sweeps --json '{"configurations": [
+  {"nodes": 4, "slots_per_frame": 4, "backoff_min": 0, "backoff_max": 3, "frames": 1000, "seed": 1},
+  {"nodes": 4, "slots_per_frame": 4, "backoff_min": 0, "backoff_max": 3, "frames": 1000, "seed": 2},
+  {"nodes": 4, "slots_per_frame": 4, "backoff_min": 0, "backoff_max": 3, "frames": 1000, "seed": 3},
+  {"nodes": 4, "slots_per_frame": 4, "backoff_min": 0, "backoff_max": 7, "frames": 1000, "seed": 1},
+  {"nodes": 4, "slots_per_frame": 4, "backoff_min": 0, "backoff_max": 7, "frames": 1000, "seed": 2},
+  {"nodes": 4, "slots_per_frame": 4, "backoff_min": 0, "backoff_max": 7, "frames": 1000, "seed": 3}]}'
+```
+```text
+{"id":"066481153c7390906ecbf3186458e79c","submitted_at":"2027-01-07T20:57:10.106Z","runs":6,"finished":0,"reused":0}
+```
+
+They run in the background, so wait until all six have finished. Then compare the two designs, showing just a few of the columns:
+
+```sh
+until curl -s -b /tmp/jar '127.0.0.1:8080/sweeps?limit=1' | grep -q '"finished":6,'; do sleep 1; done
+curl -s -b /tmp/jar 127.0.0.1:8080/designs.csv | cut -d, -f3,4,12-15
+```
+```text
+backoff_min,backoff_max,busy_collision_rate,success_rate,margin,verdict
+0,3,0.38319697154719745,0.42091666666666666,0.01703416524923129,best
+0,7,0.25681375730045425,0.38175,0.007529642750000001,behind
+```
+
+The window 0-3 gets the most beacons through, but 38% of its busy slots are collisions. If you can accept only 30%, set that as a ceiling, and the window 0-7 becomes the best:
+
+```sh
+curl -s -b /tmp/jar '127.0.0.1:8080/designs.csv?max_busy_collision_rate=0.3' | cut -d, -f3,4,12-15
+```
+```text
+backoff_min,backoff_max,busy_collision_rate,success_rate,margin,verdict
+0,7,0.25681375730045425,0.38175,0.007529642750000001,best
+```
+
+## Reading the results
+
+A *run* is one simulation of a configuration, which includes its seed, and a *sweep* is a list of runs that you submit together. Each run counts its successes, collisions and idle slots, and has two rates:
+
+- `collision_rate` is collisions over all slots. It flatters a narrow window, in which every beacon may collide while most slots stay idle.
+- `busy_collision_rate` is collisions over the slots in which anyone sent, and is null if nobody did.
+
+A *design* is a configuration without its seed. Its counts are summed over its finished seeds, and it has those two rates and three more results:
+
+- `success_rate` is successes over all slots.
+- `margin` is half the width of the success rate's 95% confidence interval. It takes two finished seeds, and so does a verdict.
+- `verdict` compares the designs that have the same number of nodes and a margin. A design is `best` if none has a higher success rate. It's `close` if its interval reaches a best design's, so that the gap could be luck, and otherwise it's `behind`.
+
+If you've already finished a run with the same configuration and seed, the lab *reuses* its counts at once, so adding seeds to a sweep costs only the new ones. Your sweeps are private, and are never reused for a colleague. To share results, pass on a CSV file, or a configuration and its seed. NOTES.md has the finer rules.
+
+## Routes and limits
 
 | Route | What it does |
 |-|-|
 | `POST /join`, `POST /login`, `POST /logout`, `DELETE /me` | Accounts and sessions |
 | `POST /sweeps` | Queues a sweep, and answers 202 with its `id`. A single run is a sweep of one. Send an `idempotency-key` header to retry safely |
-| `GET /sweeps/:id`, `DELETE /sweeps/:id` | Shows how many of its `runs` have `finished`, and how many of those were `reused`, or deletes it |
+| `GET /sweeps/:id`, `DELETE /sweeps/:id` | Shows how many of its `runs` have `finished`, and how many of those were `reused`, or deletes it and stops its runs |
 | `GET /sweeps` | Lists your sweeps, newest first. It takes `limit`, and `from` with the last page's `next` |
-| `GET /runs` | Compares your runs. It takes any number of `sweep` ids, `offset`, `limit`, and an `order` of `newest`, `collision_rate` or `busy_collision_rate`. An unfinished run's counts are null |
+| `GET /runs` | Compares your runs. It takes `sweep` ids, `offset`, `limit`, and an `order` of `newest`, `collision_rate` or `busy_collision_rate`. An unfinished run's counts are null |
 | `GET /runs.csv` | The same as one CSV file, with no paging |
 | `GET /designs` | Compares your designs, by fewest nodes and then highest success rate. It takes `sweep`, `offset` and `limit` as `/runs` does, and a `max_busy_collision_rate` from 0 to 1 |
 | `GET /designs.csv` | The same as one CSV file, with no paging |
 | `GET /updates` | Sends the server-sent event `changed` whenever your sweeps change |
 
-A configuration may have 1 to 65,535 nodes and slots per frame, up to a billion frames, backoffs from 0 to a billion, and any signed 64-bit seed. Its frames times (nodes + slots per frame) can't be above `MAX_RUN_STEPS`, which is ten billion by default, or about a minute of work. A sweep may have 10,000 runs, and a designer may keep 100,000.
+To choose several sweeps, repeat `sweep`, and to choose them all, leave it out. The address has to fit in 32 KB, so naming 800 sweeps works, and naming 900 gets 414.
+
+A configuration may have 1 to 65,535 nodes and slots per frame, up to a billion frames, backoffs from 0 to a billion, and any signed 64-bit seed. Its frames times (nodes + slots per frame) can't be above the server's `MAX_RUN_STEPS` setting, which is ten billion by default, or about a minute of work. A sweep may have 10,000 runs, and a designer may keep 100,000.
+
+## Running the server
+
+The server takes its settings from the environment. By default it serves only this machine, with a `HOST` of 127.0.0.1 and a `PORT` of 8080. `DATA` is the folder for its data, which is `data` by default.
+
+Back up the data before you upgrade, since an older build may refuse it afterward. To do that, stop the server and copy the whole folder.
 
 ### Serving a team
 
