@@ -116,51 +116,46 @@ Have a proxy on the same machine serve https://lab.example.com, and pass request
 
 The team opens http://lab.example.com:8080. This sends passwords and sessions in the clear, so anyone who can watch the network can sign in as any designer.
 
-## What's proved, and what isn't
+## What's proved, and what's only tested
 
-**Proved of the simulation,** for every configuration. src/timeline.stet says what a run means, and shares no code with the simulation but the library's random generator.
-- Over a whole run, a slot is counted as a collision exactly when two or more nodes send in it, as a success when exactly one does, and as idle otherwise.
-- As a frame starts, each node with no beacon waiting takes the seed's next backoff, and sends exactly that many slots after the frame's start, even if that's in a later frame. No node falls silent, or has two beacons waiting.
-- Every backoff is inside the window. It's the low end plus a draw from as many numbers as the window has, counting both ends. That the generator gives each of those evenly is only tested.
-- The three counts add up to the frames times the slots per frame.
-- Two finished simulations of the same configuration and seed have the same counts, wherever each was paused. That a later release gives the same counts is only tested, against counts from a separate program.
+`stet prove --thorough` checks the proofs, and `stet test --thorough --scripts` runs the tests.
 
-**Proved of what's saved,** for every route and job. The proofs in this list and the next say that what gets saved is right, and not that anything gets saved. They start from an empty store, so they trust rows that an earlier release saved, and any counts that are reused from those. They also trust the store's tables, and don't cover requests, replies or the queue of jobs.
-- Any counts that are saved are those of a whole run of the configuration that's saved with them, whether they were simulated or reused. So a reused run has the counts that simulating it would give.
-- Each of a sweep's runs is there, and its `finished` is the number of them that have counts.
-- A run is added only with its sweep, and removed only when its sweep has gone.
-- A change touches only the sweeps and runs of the designer that it's made for. That trusts signing in, and a job's record of whose it is.
+### Proved
 
-**Proved of the functions that accept a sweep, save a run's counts and delete a sweep.** That the routes and jobs give them the right sweep or run, and do nothing else to a designer's sweeps, is only tested.
-- An accepted sweep is saved with the configurations that were read, in order.
-- A run is reused exactly when its designer already has a finished run of the same configuration and seed. The sweep's `reused` is the number of those, and doesn't change as its other runs finish.
-- When a simulated run is saved, it gets the simulation's counts, unless its sweep has gone.
-- Deleting a sweep leaves every other sweep and its runs as they were, including any that reused its runs.
+**The simulation** follows the description at the top of this file, for every configuration. The proofs compare it with src/timeline.stet, which shares only the library's random generator with it.
+- Each slot is counted as what it was, and the three counts add up to the frames times the slots per frame.
+- Every backoff is drawn from the whole window, including both ends, and its node sends exactly that many slots later. No node falls silent, or has two beacons waiting.
+- The same configuration and seed give the same counts, wherever a run was paused.
 
-**Proved of the designs that are listed,** for any runs and any ceiling, before they're paged and written out. That each design is listed when it should be, with the right seeds and counts, is only tested.
-- A design's three counts add up to its finished seeds times its frames times its slots per frame.
-- A design has a margin and a verdict exactly when it has at least two finished seeds.
-- Among listed designs that have a margin and the same number of nodes, one is called best exactly when none has a higher success rate. The rates are compared as exact fractions.
+**What gets saved** is right, though it isn't proved that anything gets saved. These proofs trust the storage library, signing in, and a queued run's record of whose it is. They also trust what an earlier release saved, and any counts reused from that.
+- A run's counts are those of its own configuration, whether it was simulated or reused.
+- A sweep keeps all of its runs until it's deleted, gains no others, and counts the finished ones correctly.
+- A change touches only the sweeps and runs of the designer that it's made for.
 
-**Checked at every save:**
-- A run's configuration never changes, and nor do its counts once it has them. This is what keeps a run from getting another configuration's counts, since no proof follows a job through the queues.
-- Simulated counts go only to a run that was queued, and hasn't finished yet. The proofs about a sweep's runs rely on this check.
-- A sweep has no more runs than it says, and a designer keeps at most 100,000.
+**Accepting, finishing and deleting** are each proved for the function that does it. It's only tested that the rest of the server gives those the right sweep or run, and does nothing else to a designer's sweeps.
+- A sweep is saved with its configurations in order. A run is reused exactly when its designer has already finished the same one, and `reused` counts those and never changes.
+- A simulated run gets the simulation's counts, unless its sweep has gone.
+- Deleting a sweep leaves every other as it was, even one that reused its runs.
 
-**Checked at every read:** a saved sweep or run is only opened for the designer who owns it. That trusts signing in, and doesn't cover ids, numbers of rows or the index of finished runs' configurations. Only src/state.stet can search that index, and it looks only among the designer's own runs.
+**The designs that are listed** follow these rules, before they're paged and written out. It's only tested that the right designs are listed, with the right seeds and counts.
+- A design's counts add up to its finished seeds times its frames times its slots per frame.
+- It has a margin and a verdict exactly when it has at least two finished seeds.
+- It's then called best exactly when no listed design with a margin and the same number of nodes has a higher success rate.
 
-**Only tested:**
-- That no reply, count or refusal tells one designer about another's sweeps.
-- That a sweep within the limits is accepted, and that it finishes, even after crashes and disk faults.
-- That a sweep's jobs pass over its reused runs and miss none of the rest, which is compared with a model, and that reuse gets no sweep past a limit.
-- That a sweep of 10,000 is accepted within a second beside 90,000 finished runs, which test/run.stet tries on the built server.
-- That deleting a sweep stops its runs, and that deleted sweeps can't fill the queue.
-- That each of 64 designers gets 8 runs in progress, however many the others have. That's in simulated time, and test/run.stet tries 48 and 63 colleagues on the built server.
-- That designers take turns, so that a single run gets its share beside the long sweeps of up to 63 colleagues. They get about equal time, however many runs each has and whatever a step of those costs, and a sweep uses the workers that colleagues' single runs leave free. That's in simulated time, and test/run.stet tries three colleagues with four shapes of run on the built server.
-- That a design's counts, rates and margin depend only on which seeds have finished. Those numbers, the order, the ceiling and the choice between `close` and `behind` are compared with a slow model. Student's t is compared with its exact series, and the margin is tried with the largest counts.
-- That a design's rate of busy slots, as the page shows it, is the lowest ceiling with two decimals that keeps it.
-- That the list of designs, its file and its page each answer within a second with 100,000 runs, which test/run.stet tries on the built server.
-- Reading requests and the forms, the reasons given for refusing them, and the rates, order, JSON, CSV and HTML that show the counts, including which heading each number is under.
-- That the page shows the rest of the chosen sweeps when some are missing, and that its links still work.
-- That each change sends an event, and that the page then refreshes, keeping the focus on the same link or button and each table's sideways scroll, and leaving alone a ceiling that's being typed. test/live.sh runs the page's script in Node.js, against the built server and a stand-in for a browser, so no test sees the page drawn, or a real browser's focus and scrolling. It's skipped unless `nodejs` is on the PATH, or `NODE` names the program.
-- That both commands for a team start the server and let a designer sign up, and that `HOSTS` alone is refused. test/team.sh runs them on the loopback address, with no real proxy. It's skipped unless `curl` is on the PATH.
+### Checked as the server runs
+
+- Every save checks that no run's configuration or counts are replaced, and that simulated counts go to a run that was queued and unfinished. The proofs above need those checks, since none follows a run through the queues. A save also checks that a sweep has as many runs as it says, and that a designer keeps at most 100,000.
+- Every read checks that a sweep or run is opened only for its owner, as signing in names them. That doesn't cover ids, how many sweeps or runs there are, or the search for a run to reuse, which is written to look only among the designer's own.
+
+### Only tested
+
+- The generator draws evenly, and each release gives the same counts as a separate program did.
+- No reply tells one designer about another's sweeps.
+- A sweep within the limits is accepted and finishes, even after crashes and disk faults. Each run that isn't reused gets simulated, and reuse gets no sweep past a limit.
+- Deleting a sweep stops its runs, and deleted sweeps can't fill the queue.
+- Up to 64 busy designers each get 8 runs in progress and about equal time, and a sweep uses the workers that colleagues' single runs leave free. Most of that is tested in simulated time, and a few cases on the built server.
+- A design's counts, rates, margin and place in the list, the ceiling, and the choice between `close` and `behind` agree with a slow model, however the runs are repeated or ordered.
+- The largest sweep is accepted, and the designs of 100,000 runs are listed, within a second.
+- Requests and forms are read correctly or refused with a reason, and the JSON, the CSV files and the page show the right numbers. That includes rounding a rate so that it works as a ceiling, and leaving out missing sweeps.
+- The page refreshes after each change, and keeps the focus, the scrolling and a ceiling that's being typed. That's tested with a stand-in for a browser, so no test sees the page drawn, or a real browser's focus and scrolling. It's skipped unless `nodejs` is on the PATH, or `NODE` names the program.
+- This file's example and its commands for a team work. They're tried on one machine with no real proxy, and are skipped unless `curl` is on the PATH.
